@@ -1,0 +1,17 @@
+# Notes
+
+## Open questions about the spec
+- **Who is to blame for a gap or a repeat in sequence numbers?** The enclosing group, or the stream for the outermost level. Blaming the later group would let one garbled number reject a sound sibling, which the spec forbids. So a batch that is sent twice is accepted twice, inside a file that is rejected.
+- **Does damage that's "reported to" an enclosing group reject it?** Yes, even if that group's own trailer agrees with its records.
+- **Is a sound group accepted inside a rejected one?** Yes, even if the outer header or trailer is lost, since either loss can be caused by damage in a sibling.
+- **Is an empty stream clean?** No. A transfer that delivered nothing shouldn't pass for a good one.
+
+## Rules that must always hold
+1. A group is accepted only if every count and sum in its trailer is exactly what its records add up to. Nothing is rounded, and nothing overflows.
+2. A group whose header or trailer is missing is never accepted.
+3. A sound group is accepted, whatever damage comes before or after it.
+4. Damage inside a group is reported to every group around it, and to the stream.
+5. No record goes missing: each one that isn't filler is in a group or is named by a discrepancy.
+6. What the package writes, it would accept.
+
+## Other rules
