@@ -1,0 +1,67 @@
+fn number(text: Str) -> Amount { Amount.read(text) else panic("that's a number") }
+
+fn reprinted(text: Str) -> Text? { "{try Amount.read(text)}" }
+
+test reprinted {
+  "12.50"                     => "12.5"
+  "+007"                      => "7"
+  "100"                       => "100"
+  "-.5"                       => "-0.5"
+  "5."                        => "5"
+  "-0.00"                     => "0"
+  "0.000000000000000001"      => "0.000000000000000001"
+  "1.00000000000000000000000" => "1"
+  "123456789012345678901234567890123456789012.5" => "123456789012345678901234567890123456789012.5"
+}
+
+test "text that isn't a plain number is refused" {
+  text = each("", "-", ".", "+.", "--1", "-+1", "+-1", " 1", "1 ", "1,000", "1.2.3", "1e3", "1.é")
+  expect Amount.read(text) is none and Amount.read_units(text, 2) is none
+}
+
+test "nothing is rounded" {
+  expect Amount.read("0.0000000000000000001") is none
+  expect number("1.005").to_fixed(2) is none and number("1.005").to_units(2) is none
+  expect number("0.1").add(number("0.2")) == number("0.30")
+}
+
+test "the caller can change the limit on digits" {
+  expect Amount.read("9".repeat(5000)) is not none and Amount.read("9".repeat(5001)) is none
+  expect Amount.read("9".repeat(5001), max_digits: 5001) is not none
+  expect Amount.read_units("123", 2, max_digits: 2) is none
+}
+
+test "a point can be implied" {
+  expect Amount.read_units("0001250", 2) == number("12.5")
+  expect Amount.read_units("-5", 3) == number("-0.005")
+  expect Amount.read_units("12.50", 2) is none
+}
+
+test "a sum can outgrow an Int" {
+  largest = Amount.of_int(Int.max_value())
+  expect largest.add(largest) == number("18446744073709551614")
+  expect largest.add(largest).to_units(0) is none
+  expect largest.add(largest).sub(largest) == largest
+}
+
+test "low_digits drops the high ones" {
+  expect number("1234.5").low_digits(2) == number("34.5")
+  expect number("-1234").low_digits(3) == number("-234")
+  expect number("1000").low_digits(3) == Amount.zero()
+}
+
+type Usd = Decimal(2)
+type Fine = Decimal(18)
+
+test "any Decimal converts exactly" (units: Int) {
+  expect Amount.of(Usd.units(units)) == Amount.of_units(units, 2)
+  expect Amount.of(Fine.units(units)) == Amount.of_units(units, 18)
+}
+
+test "it prints as the decimal module does, and reads back" (units: Int, places: Places) {
+  amount = Amount.of_units(units, places)
+  expect amount.to_units(places) == units
+  expect amount.to_fixed(places) == decimal.text(units, places)
+  expect Amount.read(decimal.text(units, places)) == amount
+  expect Amount.read_units("{units}", places) == amount
+}
