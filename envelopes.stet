@@ -4,5 +4,13 @@
 pub module
 
 import ./amount
+import ./layout
+
+pub type BlockSize = layout.BlockSize
 
 pub type Amount = amount.Amount
+pub type Layout = layout.Layout
+pub type Level = layout.Level
+pub type Control = layout.Control
+pub type Measure = layout.Measure
+pub type LayoutError = layout.LayoutError
