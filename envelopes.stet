@@ -4,6 +4,7 @@
 pub module
 
 import ./amount
+import ./kind
 import ./layout
 
 pub type BlockSize = layout.BlockSize
@@ -14,3 +15,7 @@ pub type Level = layout.Level
 pub type Control = layout.Control
 pub type Measure = layout.Measure
 pub type LayoutError = layout.LayoutError
+pub type Kind = kind.Kind
+pub type Header = kind.Header
+pub type Trailer = kind.Trailer
+pub type Figure = kind.Figure
