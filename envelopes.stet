@@ -4,6 +4,7 @@
 pub module
 
 import ./amount
+import ./discrepancy
 import ./kind
 import ./layout
 
@@ -19,3 +20,7 @@ pub type Kind = kind.Kind
 pub type Header = kind.Header
 pub type Trailer = kind.Trailer
 pub type Figure = kind.Figure
+pub type Discrepancy = discrepancy.Discrepancy
+pub type Problem = discrepancy.Problem
+pub type Mismatch = discrepancy.Mismatch
+pub type Owner = discrepancy.Owner
