@@ -4,6 +4,7 @@
 pub module
 
 import ./amount
+import ./checker
 import ./discrepancy
 import ./kind
 import ./layout
@@ -24,3 +25,14 @@ pub type Discrepancy = discrepancy.Discrepancy
 pub type Problem = discrepancy.Problem
 pub type Mismatch = discrepancy.Mismatch
 pub type Owner = discrepancy.Owner
+pub type Checker = checker.Checker
+pub type Group = checker.Group
+pub type Report = checker.Report
+
+// Checks a whole stream. A group's records are then `records[group.start..group.end]`.
+pub fn check<Record>(layout: Layout, records: [Record], classify: fn(Record) -> Kind) -> Report {
+  var stream = Checker(layout), groups = List<Group>()
+  for record in records { groups.append(stream.push(classify(record))) }
+  ending = stream.finish()
+  Report { groups: groups + ending.groups, discrepancies: ending.discrepancies }
+}

@@ -1,0 +1,180 @@
+// Tracks the open groups of a stream, and gives each one its verdict as it closes.
+//
+// A header always starts a new group, whatever state earlier damage has left, and that group is
+// judged only by what's found from there on. That's what keeps siblings apart.
+
+import ./amount { Amount }
+import ./discrepancy { Discrepancy, Owner, Problem }
+import ./figures
+import ./kind { Figure, Header, Kind, Trailer }
+import ./layout { Layout }
+import ./tally { Tally }
+
+// A group that has closed. Its records are those at the positions start..end of the stream.
+pub type Group {
+  pub readonly level: Text,
+  pub readonly start: Size,
+  pub readonly end: Size,
+  // What its trailer should state, in the order of the level's controls.
+  pub readonly totals: List<Figure>,
+  // Its own, and those of every group inside it.
+  pub readonly discrepancies: List<Discrepancy>,
+}
+
+pub Group is Equal
+
+pub fn Group.is_accepted(self) -> Bool { @discrepancies.is_empty() }
+
+// Returns what the records add up to for one of the level's controls.
+pub fn Group.total(self, control_name: Str) -> Amount? {
+  @totals.first_where(total => total.name == control_name)?.value
+}
+
+pub data Report {
+  // In the order that they closed, so each comes after those inside it.
+  groups: List<Group>,
+  // All of the stream's, in the order that they were found.
+  discrepancies: List<Discrepancy>,
+}
+
+pub fn Report.is_clean(self) -> Bool { @discrepancies.is_empty() }
+
+pub fn Report.accepted(self, level: Str) -> List<Group> {
+  @groups.filter(group => group.level == level and group.is_accepted())
+}
+
+pub fn Report.rejected(self, level: Str) -> List<Group> {
+  @groups.filter(group => group.level == level and not group.is_accepted())
+}
+
+type OpenGroup {
+  start: Size,
+  has_header: Bool,
+  tally_before: Tally,
+  // Every discrepancy from this one on was found inside the group.
+  first_discrepancy: Size,
+}
+
+// Checks a stream a record at a time. It keeps the discrepancies, but no records or closed groups.
+pub type Checker {
+  layout: Layout,
+  // The position that the next record will have, counting from 0.
+  pub readonly position: Size = 0,
+  tally: Tally,
+  // A group's index here is its depth.
+  open: List<OpenGroup> = [],
+  pub readonly discrepancies: List<Discrepancy> = [],
+}
+
+pub fn Checker.new(take layout: Layout) -> Checker { Checker { tally: Tally(layout), layout } }
+
+// Takes the next record, and returns the groups that it closes, from the innermost out.
+pub fn Checker.push(edit self, kind: Kind) -> List<Group> {
+  var closed = List<Group>()
+  match kind {
+    :header(header) => closed = @push_header(header)
+    :trailer(trailer) => closed = @push_trailer(trailer)
+    :detail(_) => while @open.is_empty() or not @layout.holds_details(@open.size - 1) {
+      @open_without_header()
+    }
+    :unreadable(reason) => @report(:unreadable(reason))
+    :filler => {}
+  }
+
+  for amount in kind.amounts() {
+    if not @layout.amount_names.has(amount.name) { @report(:unknown_amount(amount.name)) }
+  }
+
+  @tally.add(@layout, kind)
+  @position += 1
+  closed
+}
+
+// Ends the stream. The report has every discrepancy, but only the groups that were still open.
+pub fn Checker.finish(take self) -> Report {
+  var checker = take self
+  groups = checker.cut_off(0)
+  if checker.tally.records == 0 { checker.report(:empty) }
+  Report { groups, discrepancies: checker.discrepancies }
+}
+
+fn Checker.push_header(edit self, header: Header) -> List<Group> {
+  depth = @find_depth(header.level) else return []
+  closed = @cut_off(depth)
+  while @open.size < depth { @open_without_header() }
+  @open_group(has_header: true)
+  closed
+}
+
+fn Checker.push_trailer(edit self, trailer: Trailer) -> List<Group> {
+  depth = @find_depth(trailer.level) else return []
+  var closed = @cut_off(depth + 1)
+  while @open.size <= depth { @open_without_header() }
+
+  totals = @totals()
+  for problem in figures.compare(trailer.figures, totals) { @report(problem) }
+  closed.push(@close_group(totals, end: @position + 1))
+  closed
+}
+
+fn Checker.find_depth(edit self, level: Str) -> Size? {
+  depth = @layout.depth_of(level)
+  if depth is none { @report(:unknown_level(level)) }
+  depth
+}
+
+// Closes the groups at this depth and further in, whose trailers never came.
+fn Checker.cut_off(edit self, depth: Size) -> List<Group> {
+  var closed = List<Group>()
+  while @open.size > depth {
+    @report(:missing_trailer)
+    closed.push(@close_group(@totals(), end: @position))
+  }
+
+  closed
+}
+
+// Stands in for a lost header, so that the records after it are charged to a group of their own.
+fn Checker.open_without_header(edit self) {
+  @open_group(has_header: false)
+  @report(:missing_header)
+}
+
+fn Checker.open_group(edit self, has_header: Bool) {
+  @open.push(OpenGroup {
+    start: @position,
+    has_header,
+    tally_before: @tally,
+    first_discrepancy: @discrepancies.size,
+  })
+}
+
+fn Checker.close_group(edit self, take totals: List<Figure>, end: Size) -> Group {
+  group = @open.pop() else panic("only an open group is closed")
+  Group {
+    level: @layout.levels[@open.size].name,
+    start: group.start,
+    end,
+    totals,
+    discrepancies: copy @discrepancies[group.first_discrepancy..],
+  }
+}
+
+// Returns what the trailer of the innermost open group should state, if it came next.
+fn Checker.totals(self) -> List<Figure> {
+  depth = @open.size - 1
+  group = @open[depth]
+  @layout.levels[depth].controls.map(control => {
+    value = @tally.measure(@layout, group.tally_before, group.has_header, control.measure)
+    Figure(control.name, value)
+  })
+}
+
+// Charges a problem to the innermost open group.
+fn Checker.report(edit self, take problem: Problem) {
+  owner = @open.last().map(group => {
+    Owner { level: @layout.levels[@open.size - 1].name, start: group.start }
+  })
+
+  @discrepancies.push(Discrepancy { position: @position, owner, problem })
+}

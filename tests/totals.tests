@@ -1,0 +1,59 @@
+import envelopes { Amount, Checker }
+import ./sample { check, classify, layout_of, levels, messages, verdicts }
+
+test "a sound file is accepted at every level" {
+  report = check("""
+    file; batch; pay 0.1; pay 0.2; /batch count=2 total=0.30; # note
+    ; batch; /batch count=0 total=0; /file batches=2 total=0.3; # padding
+    """)
+
+  expect report.is_clean()
+  expect verdicts(report) == "batch 1..5, batch 6..8, file 0..9"
+  expect report.accepted("batch")[0].total("total") == Amount.read("0.3")
+  expect report.accepted("batch")[0].total("batches") is none
+}
+
+test "a wrong total rejects its batch and the file, but not the next batch" {
+  report = check("""
+    file; batch; pay 5; /batch count=1 total=5.000000000000000001;
+    batch; pay 2; /batch count=1 total=2; /file batches=2 total=7
+    """)
+
+  expect verdicts(report) == "!batch 1..4, batch 4..7, !file 0..8"
+  expect messages(report) == [
+    "record 4, in the batch from record 2: the trailer gives total as 5.000000000000000001, but it's 5",
+  ]
+
+  expect report.rejected("batch").map(batch => batch.discrepancies) == [report.discrepancies]
+  expect report.rejected("file").map(file => file.discrepancies) == [report.discrepancies]
+}
+
+test "a file's totals come from the details, and not from its batches' trailers" {
+  report = check("file; batch; pay 5; /batch count=1 total=6; /file batches=1 total=6")
+  expect report.discrepancies.map(each => each.owner?.level else "") == ["batch", "file"]
+}
+
+test "a wrong file trailer leaves its batches accepted" {
+  report = check("file; batch; pay 5; /batch count=1 total=5; /file batches=2 total=5")
+  expect verdicts(report) == "batch 1..4, !file 0..5"
+}
+
+test "a header's amounts count toward its own group" {
+  expect check("file pay=1; batch pay=2; pay 4; /batch count=1 total=6; /file batches=1 total=7")
+    .is_clean()
+}
+
+test "names that the layout lacks are discrepancies" {
+  report = check("file; batch; fee 1; box; /box; /batch count=1 total=0; /file batches=1 total=0")
+  expect report.discrepancies.map(each => each.problem)
+    == [:unknown_amount("fee"), :unknown_level("box"), :unknown_level("box")]
+  expect verdicts(report) == "!batch 1..6, !file 0..7"
+}
+
+test "a batch's verdict comes with its trailer, before the stream ends" {
+  var checker = Checker(layout_of(levels()))
+  for record in ["file", "batch", "pay 1"] { expect checker.push(classify(record)).is_empty() }
+  expect checker.push(classify("/batch count=1 total=1")).map(batch => batch.is_accepted())
+    == [true]
+  expect verdicts(checker.finish()) == "!file 0..4"
+}
