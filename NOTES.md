@@ -15,3 +15,10 @@
 6. What the package writes, it would accept.
 
 ## Other rules
+- A header ends any open group of its own level or further in, and a trailer ends any further in. Those are rejected for their missing trailers.
+- A record that needs a group which isn't open starts one, and that group is rejected for its missing header.
+- An unreadable record is charged to the innermost open group, or else to the stream. It counts as a record, but not as a detail.
+- A group's totals come from its records, and never from the trailers of the groups inside it.
+- A group that has lost its header or trailer is measured as if it had both, so the loss isn't also reported as its wrong count.
+- A trailer has to state every control of its level. A figure that's stated twice has to be right both times.
+- A level, figure or amount whose name isn't in the layout is a discrepancy.
