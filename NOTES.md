@@ -22,3 +22,4 @@
 - A group that has lost its header or trailer is measured as if it had both, so the loss isn't also reported as its wrong count.
 - A trailer has to state every control of its level. A figure that's stated twice has to be right both times.
 - A level, figure or amount whose name isn't in the layout is a discrepancy.
+- A sequence number is compared with the last one that a sibling's header had, right or wrong. Siblings of different parents are never compared.

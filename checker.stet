@@ -4,15 +4,18 @@
 // judged only by what's found from there on. That's what keeps siblings apart.
 
 import ./amount { Amount }
-import ./discrepancy { Discrepancy, Owner, Problem }
+import ./discrepancy { Discrepancy, OutOfSequence, Owner, Problem, SequenceMismatch }
 import ./figures
 import ./kind { Figure, Header, Kind, Trailer }
 import ./layout { Layout }
+import ./sequence { Run }
 import ./tally { Tally }
 
 // A group that has closed. Its records are those at the positions start..end of the stream.
 pub type Group {
   pub readonly level: Text,
+  // Its header's number.
+  pub readonly sequence: Int?,
   pub readonly start: Size,
   pub readonly end: Size,
   // What its trailer should state, in the order of the level's controls.
@@ -50,6 +53,8 @@ pub fn Report.rejected(self, level: Str) -> List<Group> {
 type OpenGroup {
   start: Size,
   has_header: Bool,
+  sequence: Int?,
+  children: Run = Run(),
   tally_before: Tally,
   // Every discrepancy from this one on was found inside the group.
   first_discrepancy: Size,
@@ -63,6 +68,7 @@ pub type Checker {
   tally: Tally,
   // A group's index here is its depth.
   open: List<OpenGroup> = [],
+  outermost: Run = Run(),
   pub readonly discrepancies: List<Discrepancy> = [],
 }
 
@@ -102,7 +108,14 @@ fn Checker.push_header(edit self, header: Header) -> List<Group> {
   depth = @find_depth(header.level) else return []
   closed = @cut_off(depth)
   while @open.size < depth { @open_without_header() }
-  @open_group(has_header: true)
+
+  // The order matters: a break in the run is the parent's, and a lack of a number is the group's.
+  if header.sequence is some(sequence) { @check_order(sequence) }
+  @open_group(has_header: true, sequence: header.sequence)
+  if header.sequence is none and @layout.levels[depth].numbering is not :unchecked {
+    @report(:missing_sequence)
+  }
+
   closed
 }
 
@@ -111,10 +124,32 @@ fn Checker.push_trailer(edit self, trailer: Trailer) -> List<Group> {
   var closed = @cut_off(depth + 1)
   while @open.size <= depth { @open_without_header() }
 
+  @check_repeated_sequence(trailer.sequence)
   totals = @totals()
   for problem in figures.compare(trailer.figures, totals) { @report(problem) }
   closed.push(@close_group(totals, end: @position + 1))
   closed
+}
+
+// Checks the number of a group that's about to open against those of its earlier siblings.
+fn Checker.check_order(edit self, sequence: Int) {
+  depth = @open.size
+  edit run = if depth == 0 { @outermost } else { @open[depth - 1].children }
+  previous = run.previous
+  if not run.advance(@layout.levels[depth].numbering, sequence) {
+    level = @layout.levels[depth].name
+    @report(:out_of_sequence(OutOfSequence { level, sequence, previous }))
+  }
+}
+
+// Checks the number in the trailer of the innermost open group against the one in its header.
+fn Checker.check_repeated_sequence(edit self, sequence: Int?) {
+  depth = @open.size - 1
+  group = @open[depth]
+  is_checked = group.has_header and (sequence is not none or @layout.levels[depth].repeats_sequence)
+  if is_checked and sequence != group.sequence {
+    @report(:sequence_mismatch(SequenceMismatch { header: group.sequence, trailer: sequence }))
+  }
 }
 
 fn Checker.find_depth(edit self, level: Str) -> Size? {
@@ -136,14 +171,15 @@ fn Checker.cut_off(edit self, depth: Size) -> List<Group> {
 
 // Stands in for a lost header, so that the records after it are charged to a group of their own.
 fn Checker.open_without_header(edit self) {
-  @open_group(has_header: false)
+  @open_group(has_header: false, sequence: none)
   @report(:missing_header)
 }
 
-fn Checker.open_group(edit self, has_header: Bool) {
+fn Checker.open_group(edit self, has_header: Bool, sequence: Int?) {
   @open.push(OpenGroup {
     start: @position,
     has_header,
+    sequence,
     tally_before: @tally,
     first_discrepancy: @discrepancies.size,
   })
@@ -153,6 +189,7 @@ fn Checker.close_group(edit self, take totals: List<Figure>, end: Size) -> Group
   group = @open.pop() else panic("only an open group is closed")
   Group {
     level: @layout.levels[@open.size].name,
+    sequence: group.sequence,
     start: group.start,
     end,
     totals,

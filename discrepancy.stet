@@ -4,6 +4,10 @@ import ./amount { Amount }
 
 pub data Mismatch { name: Text, declared: Amount, found: Amount }
 
+pub data SequenceMismatch { header: Int?, trailer: Int? }
+
+pub data OutOfSequence { level: Text, sequence: Int, previous: Int? }
+
 pub type Problem =
   | missing_header
   | missing_trailer
@@ -11,6 +15,12 @@ pub type Problem =
   | mismatch(Mismatch)
   // The trailer doesn't state this control.
   | missing_figure(Text)
+  // The header has no sequence number, though its level is numbered.
+  | missing_sequence
+  | sequence_mismatch(SequenceMismatch)
+  // A header's number doesn't fit with its siblings'. There's no telling which of them is wrong, so
+  // this is charged to the group around them.
+  | out_of_sequence(OutOfSequence)
   // These three are names that the layout doesn't have. Ignoring them would let a misspelling in
   // the classifier turn a check off.
   | unknown_figure(Text)
@@ -40,6 +50,15 @@ pub Problem is Shown {
       :missing_trailer => "the trailer is missing"
       :mismatch(it) => "the trailer gives {it.name} as {it.declared}, but it's {it.found}"
       :missing_figure(name) => "the trailer doesn't give {name}"
+      :missing_sequence => "the header has no sequence number"
+      :sequence_mismatch(it) => {
+        "the header's number is {or_none(it.header)}, but the trailer's is {or_none(it.trailer)}"
+      }
+      :out_of_sequence(it) => match it.previous {
+        some(previous) =>
+          "the {it.level} numbered {it.sequence} is out of sequence after {previous}"
+        none => "the {it.level} numbered {it.sequence} can't be the first"
+      }
       :unknown_figure(name) => "the trailer gives {name}, which isn't a control of its level"
       :unknown_amount(name) => "no control adds up the amount {name}"
       :unknown_level(name) => "no level is named {name}"
@@ -48,6 +67,8 @@ pub Problem is Shown {
     }
   }
 }
+
+fn or_none(number: Int?) -> Text { "{number else return "none"}" }
 
 // This counts records from 1, as people do.
 pub Discrepancy is Shown {

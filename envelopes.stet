@@ -8,6 +8,7 @@ import ./checker
 import ./discrepancy
 import ./kind
 import ./layout
+import ./sequence
 
 pub type BlockSize = layout.BlockSize
 
@@ -16,6 +17,7 @@ pub type Layout = layout.Layout
 pub type Level = layout.Level
 pub type Control = layout.Control
 pub type Measure = layout.Measure
+pub type Numbering = sequence.Numbering
 pub type LayoutError = layout.LayoutError
 pub type Kind = kind.Kind
 pub type Header = kind.Header
@@ -24,6 +26,8 @@ pub type Figure = kind.Figure
 pub type Discrepancy = discrepancy.Discrepancy
 pub type Problem = discrepancy.Problem
 pub type Mismatch = discrepancy.Mismatch
+pub type SequenceMismatch = discrepancy.SequenceMismatch
+pub type OutOfSequence = discrepancy.OutOfSequence
 pub type Owner = discrepancy.Owner
 pub type Checker = checker.Checker
 pub type Group = checker.Group

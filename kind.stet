@@ -8,10 +8,10 @@ pub data Figure { name: Text, value: Amount }
 pub fn Figure.new(name: Str, take value: Amount) -> Figure { Figure { name, value } }
 
 // A header's amounts count toward its own group's sums, as an opening balance might.
-pub data Header { level: Text, amounts: List<Figure> = [] }
+pub data Header { level: Text, sequence: Int? = none, amounts: List<Figure> = [] }
 
 // Each figure is named after one of the level's controls.
-pub data Trailer { level: Text, figures: List<Figure> = [] }
+pub data Trailer { level: Text, sequence: Int? = none, figures: List<Figure> = [] }
 
 pub type Kind =
   | header(Header)

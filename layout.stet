@@ -1,5 +1,7 @@
 // The user's description of a format: its levels, and what each level's trailer has to state.
 
+import ./sequence { Numbering }
+
 pub type BlockSize = Int where it >= 1
 
 // How a figure in a trailer is worked out from its group. Each one covers the groups inside too.
@@ -27,6 +29,10 @@ pub fn Control.new(name: Str, take measure: Measure) -> Control { Control { name
 pub data Level {
   name: Text,
   controls: List<Control> = [],
+  numbering: Numbering = :unchecked,
+  // Whether a trailer has to repeat its header's sequence number. One that it gives is checked
+  // either way.
+  repeats_sequence: Bool = true,
   // Lets details stand directly in a group of this level. They always can in the innermost one.
   allows_details: Bool = false,
 }

@@ -1,6 +1,6 @@
 // A small text format for the tests. Its records look like these:
 //
-//     batch    pay 1.50    /batch count=1 total=1.50    # filler
+//     batch 7    pay 1.50    /batch 7 count=1 total=1.50    # filler
 
 import envelopes { Amount, Control, Figure, Header, Kind, Layout, Level, Report, Trailer }
 
@@ -26,14 +26,15 @@ fn parse(record: Str) -> Kind? {
     return :detail([Figure(tag, try Amount.read(try words.get(1)))])
   }
 
+  sequence = words.get(1)?.to_int()
   var figures = List<Figure>()
-  for word in words[1..] {
+  for word in words[if sequence is none { 1 } else { 2 }..] {
     (name, value) = word.cut('=')
     figures.push(Figure(name, try Amount.read(try value)))
   }
 
-  if tag.strip_prefix("/") is some(level) { return :trailer(Trailer { level, figures }) }
-  :header(Header { level: tag, amounts: figures })
+  if tag.strip_prefix("/") is some(level) { return :trailer(Trailer { level, sequence, figures }) }
+  :header(Header { level: tag, sequence, amounts: figures })
 }
 
 // Checks records that are separated by semicolons.
