@@ -23,3 +23,5 @@
 - A trailer has to state every control of its level. A figure that's stated twice has to be right both times.
 - A level, figure or amount whose name isn't in the layout is a discrepancy.
 - A sequence number is compared with the last one that a sibling's header had, right or wrong. Siblings of different parents are never compared.
+- The writer keeps a trailer that it's given if it's correct, and fails if it isn't. It never renumbers a header.
+- The writer puts a trailer just before the next header or outer trailer, so filler that comes first ends up inside the group.

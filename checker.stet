@@ -96,6 +96,14 @@ pub fn Checker.push(edit self, kind: Kind) -> List<Group> {
   closed
 }
 
+// Returns the trailer that would be correct for the innermost open group, if it came next.
+pub fn Checker.due_trailer(self) -> Trailer? {
+  group = try @open.last()
+  level = @layout.levels[@open.size - 1]
+  sequence = if level.repeats_sequence { group.sequence } else { none }
+  Trailer { level: level.name, sequence, figures: @totals() }
+}
+
 // Ends the stream. The report has every discrepancy, but only the groups that were still open.
 pub fn Checker.finish(take self) -> Report {
   var checker = take self

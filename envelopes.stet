@@ -9,6 +9,7 @@ import ./discrepancy
 import ./kind
 import ./layout
 import ./sequence
+import ./writer
 
 pub type BlockSize = layout.BlockSize
 
@@ -32,6 +33,8 @@ pub type Owner = discrepancy.Owner
 pub type Checker = checker.Checker
 pub type Group = checker.Group
 pub type Report = checker.Report
+pub type Writer<Record: Owned + Copy> = writer.Writer<Record>
+pub type WriteError = writer.WriteError
 
 // Checks a whole stream. A group's records are then `records[group.start..group.end]`.
 pub fn check<Record>(layout: Layout, records: [Record], classify: fn(Record) -> Kind) -> Report {
@@ -39,4 +42,17 @@ pub fn check<Record>(layout: Layout, records: [Record], classify: fn(Record) -> 
   for record in records { groups.append(stream.push(classify(record))) }
   ending = stream.finish()
   Report { groups: groups + ending.groups, discrepancies: ending.discrepancies }
+}
+
+// Returns the records with a correct trailer at the end of each group. It takes named functions, as
+// a Writer does.
+pub fn add_trailers<Record: Owned + Copy>(
+  layout: Layout,
+  records: [Record],
+  take classify: fn(Record) -> Kind,
+  take make_trailer: fn(Record, Trailer) -> Record?,
+) -> List<Record> fails WriteError {
+  var stream = Writer<Record>.new(layout, classify, make_trailer), output = List<Record>()
+  for record in records { output.append(stream.write(record)) }
+  output + stream.finish()
 }

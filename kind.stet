@@ -13,6 +13,10 @@ pub data Header { level: Text, sequence: Int? = none, amounts: List<Figure> = []
 // Each figure is named after one of the level's controls.
 pub data Trailer { level: Text, sequence: Int? = none, figures: List<Figure> = [] }
 
+pub fn Trailer.figure(self, name: Str) -> Amount? {
+  @figures.first_where(figure => figure.name == name)?.value
+}
+
 pub type Kind =
   | header(Header)
   // A record of the data itself, with the amounts that it adds to the sums.

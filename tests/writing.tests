@@ -1,0 +1,93 @@
+import envelopes { Discrepancy, Level, Trailer, Writer }
+import random
+import ./model { Line }
+import ./sample { classify, layout_of, levels }
+
+fn make_trailer(_header: Text, trailer: Trailer) -> Text? {
+  number = trailer.sequence.map(sequence => " {sequence}") else ""
+  "/{trailer.level}{number}{trailer.figures.map(each => " {each.name}={each.value}").join("")}"
+}
+
+fn written(records: Str, levels: List<Level> = levels()) -> Text {
+  input: List<Text> = records.split(';').map(record => "{record.trim()}")
+  envelopes.add_trailers(layout_of(levels), input, classify, make_trailer).join("; ")
+}
+
+test "each group gets its trailer before the next header, or at the end" {
+  expect written("file; batch 4; pay 0.1; pay 0.2; batch 5; file")
+    == "file; batch 4; pay 0.1; pay 0.2; /batch 4 count=2 total=0.3; "
+      + "batch 5; /batch 5 count=0 total=0; /file batches=2 total=0.3; file; /file batches=0 total=0"
+}
+
+test "a trailer leaves the number out if its level does" {
+  expect written("file 3", [Level { name: "file", repeats_sequence: false }]) == "file 3; /file"
+}
+
+test "a trailer that's given is kept if it's right, and refused if it's wrong" {
+  expect written("file; batch; pay 1; /file batches=1 total=1.00")
+    == "file; batch; pay 1; /batch count=1 total=1; /file batches=1 total=1.00"
+  expect written("file; batch; pay 1; /batch count=1 total=2") fails :rejected(Discrepancy {
+    problem: :mismatch(_),
+    ..,
+  })
+}
+
+test "records that a receiver would reject are refused" {
+  var numbered = levels()
+  numbered[1].numbering = :consecutive
+  records = each("#", "pay 1", "batch 1", "file; pay x", "file; /batch", "file; batch 1; batch 3")
+  expect written(records, numbered) fails :rejected(_)
+}
+
+fn make_faulty(_header: Text, _trailer: Trailer, record: Text?) -> Text? { record }
+
+test "a trailer that's made wrongly fails that call and all later ones" {
+  record: Text? = each(none, "#", "/file batches=1 total=100", "/batch count=1 total=00")
+  var writer = Writer<Text>.new(layout_of(levels()), classify, make_faulty(_, _, record))
+  for given in ["file", "batch", "pay 100"] { expect writer.write(given) == [given] }
+
+  if record == "/batch count=1 total=00" {
+    expect writer.write("batch") fails :rejected(Discrepancy { position: 3, .. })
+  } else {
+    expect writer.write("batch") fails :unwritable(Trailer { level: "batch", .. })
+  }
+
+  expect writer.write("#") fails _
+  expect writer.end_group() fails _
+  expect writer.finish() fails _
+}
+
+fn make_line(header: Line, trailer: Trailer) -> Line? {
+  :header(depth, number) = header else return none
+  details = try trailer.figure("details")?.to_units(0)
+  records = try trailer.figure("records")?.to_units(0)
+  boxes = if depth == 2 { 0 } else { try trailer.figure("boxes")?.to_units(0) }
+  :trailer(depth, number, [details, records, boxes, try trailer.figure("sum")?.to_units(2)])
+}
+
+test "the writer puts back the trailers of any sound stream" (seed: u64) {
+  var rng = random.new(seed), output = List<Line>()
+  var writer = Writer<Line>.new(model.layout(), model.classify, make_line)
+  lines = model.sound_stream(edit rng)
+  for at, line in lines {
+    if line is not :trailer(_, _, _) {
+      output.append(writer.write(line))
+    } else if lines[at..].first_where(next => next is not :trailer(_, _, _))
+        is some(:pay(_) | :padding) {
+      output.push(writer.end_group() else panic("a group is open"))
+    }
+  }
+
+  expect output + writer.finish() == lines
+}
+
+test "whatever the writer returns for a damaged stream is sound" (seed: u64) {
+  var rng = random.new(seed), lines = model.sound_stream(edit rng)
+  model.damage(edit rng, edit lines)
+  output = envelopes.add_trailers(model.layout(), lines, model.classify, make_line) catch _ {
+    expect not model.is_sound_stream(lines)
+    return
+  }
+
+  expect model.is_sound_stream(output)
+}
