@@ -20,12 +20,26 @@ pub Amount is Shown {
   }
 }
 
+// For claims: the number, counted in units of its 18th place.
+pub spec fn Amount.value(self) -> Int { @scaled.value() }
+
+// For claims: what's left of a number after whole multiples of the modulus, with the number's sign.
+pub spec fn remainder(number: Int, modulus: Int) -> Int {
+  if modulus > 0 { number % modulus } else { number }
+}
+
 pub fn Amount.zero() -> Amount { Amount.of_int(0) }
 
-pub fn Amount.of_int(number: Int) -> Amount { Amount.of_units(number, 0) }
+pub fn Amount.of_int(number: Int) -> Amount {
+  claim result.value() == number * 1_000_000_000_000_000_000
+
+  Amount.of_units(number, 0)
+}
 
 // Converts a count of the smallest unit, so 1250 at 2 places is 12.50.
 pub fn Amount.of_units(units: Int, places: Places) -> Amount {
+  claim result.value() == units * 10.power(18 - places)
+
   Amount { scaled: Integer.from_int(units).mul_int(unit_size(places)) }
 }
 
@@ -74,14 +88,46 @@ pub fn Amount.to_fixed(self, places: Places) -> Text? {
   "{sign}{digits.first_bytes(digits.size - places)}.{digits.last_bytes(places)}"
 }
 
-pub fn Amount.add(self, other: Amount) -> Amount { Amount { scaled: @scaled.add(other.scaled) } }
+pub fn Amount.add(self, other: Amount) -> Amount {
+  claim result.value() == @value() + other.value()
 
-pub fn Amount.sub(self, other: Amount) -> Amount { Amount { scaled: @scaled.sub(other.scaled) } }
+  Amount { scaled: @scaled.add(other.scaled) }
+}
+
+pub fn Amount.sub(self, other: Amount) -> Amount {
+  claim result.value() == @value() - other.value()
+
+  Amount { scaled: @scaled.sub(other.scaled) }
+}
 
 // Keeps only that many digits before the point, so 1234.5 at 2 digits is 34.5. The sign stays.
 pub fn Amount.low_digits(self, digits: u8) -> Amount {
+  claim result.value() == remainder(@value(), 10.power(digits + 18))
+
   modulus = Integer.from_int(10).pow(Int(digits) + all_places)
-  Amount { scaled: divide(@scaled, modulus).remainder }
+  division = divide(@scaled, modulus)
+  prove modulus.value() == 10.power(digits + 18) and modulus.value() > 0
+  proof remainder_is_unique(
+    @value(),
+    modulus.value(),
+    division.quotient.value(),
+    division.remainder.value(),
+  )
+  Amount { scaled: division.remainder }
+}
+
+proof fn remainder_is_unique(number: Int, modulus: Int, quotient: Int, rest: Int) {
+  require modulus > 0, quotient * modulus + rest == number
+  require -modulus < rest < modulus, rest * number >= 0
+
+  claim rest == remainder(number, modulus)
+
+  prove if number > 0 { rest >= 0 }
+  prove if number < 0 { rest <= 0 }
+  prove quotient == number / modulus by {
+    cases number > 0
+    cases number < 0
+  }
 }
 
 fn Amount.whole_units(self, places: Places) -> Integer? {

@@ -43,6 +43,12 @@ pub type Layout {
   // The names of the amounts that some control adds up.
   pub readonly amount_names: List<Text>,
 } where levels.size >= 1
+  claim every i in 0..@levels.size {
+    every j in 0..i { @levels[i].name != @levels[j].name }
+  }
+  claim every i in 0..@amount_names.size {
+    every j in 0..i { @amount_names[i] != @amount_names[j] }
+  }
 
 pub type LayoutError =
   | no_levels

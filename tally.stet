@@ -4,6 +4,7 @@
 import ./amount { Amount }
 import ./kind { Kind }
 import ./layout { Layout, Measure }
+import ./meaning { amount_sum, correct_total, detail_count, header_count, record_count, sum_named }
 
 pub type Tally {
   pub readonly records: Int,
@@ -12,25 +13,55 @@ pub type Tally {
   headers: List<Int>,
   // One for each of the layout's amount names.
   sums: List<Amount>,
+  pub readonly added: ProofOnly<List<Kind>>,
+}
+
+// Whether each count and sum is that of the records which were added.
+pub spec fn Tally.is_right(self, layout: Layout) -> Bool {
+  @records == record_count(@added)
+    and @details == detail_count(@added)
+    and @headers.size == layout.levels.size
+    and @sums.size == layout.amount_names.size
+    and (every depth, level in layout.levels {
+      @headers[depth] == header_count(@added, level.name)
+    })
+    and (every index, name in layout.amount_names {
+      @sums[index].value() == amount_sum(@added, name)
+    })
 }
 
 pub fn Tally.new(layout: Layout) -> Tally {
+  claim result.added.size == 0 and result.is_right(layout)
+
   Tally {
     records: 0,
     details: 0,
     headers: List.filled(layout.levels.size, 0),
     sums: List.filled(layout.amount_names.size, Amount.zero()),
+    added: proof_only([]),
   }
 }
 
 pub fn Tally.add(edit self, layout: Layout, kind: Kind) {
+  claim @added == old @added + [kind]
+  claim if (old self).is_right(layout) { @is_right(layout) }
+
+  @added = proof_only(@added + [kind])
   if kind is not :filler { @records += 1 }
   if kind is :detail(_) { @details += 1 }
   if kind is :header(header) and layout.depth_of(header.level) is some(depth) {
     @headers[depth] += 1
   }
 
-  for amount in kind.amounts() {
+  amounts = kind.amounts()
+  for at, amount in amounts {
+    invariant @sums.size == old @sums.size
+    invariant if @sums.size == layout.amount_names.size {
+      every index, name in layout.amount_names {
+        @sums[index].value() == (old @sums)[index].value() + sum_named(amounts[..at], name)
+      }
+    }
+
     if layout.amount_names.find(amount.name) is some(index) {
       @sums[index] = @sums[index].add(amount.value)
     }
@@ -47,6 +78,13 @@ pub fn Tally.measure(
   has_header: Bool,
   measure: Measure,
 ) -> Amount {
+  claim if has_header
+      and @is_right(layout)
+      and before.is_right(layout)
+      and before.added.is_prefix_of(@added) {
+    result.value() == correct_total(@added[before.added.size..], measure)
+  }
+
   inner_records = @records - before.records - Int(has_header)
   match measure {
     :details => Amount.of_int(@details - before.details)

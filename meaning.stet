@@ -1,0 +1,47 @@
+// What the claims mean by a correct total and a balanced group. None of this is compiled, and it
+// shares no code with the package. Numbers are exact, and count the same units as `Amount.value`.
+
+import ./amount
+import ./kind { Figure, Kind }
+import ./layout { Level, Measure }
+
+const one = 1_000_000_000_000_000_000
+
+pub spec fn record_count(kinds: [Kind]) -> Int { kinds.count(kind => kind is not :filler) }
+
+pub spec fn detail_count(kinds: [Kind]) -> Int { kinds.count(kind => kind is :detail(_)) }
+
+pub spec fn is_header_of(kind: Kind, level: Text) -> Bool {
+  kind is :header(header) and header.level == level
+}
+
+pub spec fn header_count(kinds: [Kind], level: Text) -> Int {
+  kinds.count(kind => is_header_of(kind, level))
+}
+
+pub spec fn sum_named(amounts: [Figure], name: Text) -> Int {
+  amounts.sum(amount => if amount.name == name { amount.value.value() } else { 0 })
+}
+
+pub spec fn carried(kind: Kind, name: Text) -> Int {
+  match kind {
+    :header(header) => sum_named(header.amounts, name)
+    :detail(amounts) => sum_named(amounts, name)
+    :trailer(_) | :filler | :unreadable(_) => 0
+  }
+}
+
+pub spec fn amount_sum(kinds: [Kind], name: Text) -> Int { kinds.sum(kind => carried(kind, name)) }
+
+// What a trailer should state after these records, the first of which is its group's header.
+pub spec fn correct_total(kinds: [Kind], measure: Measure) -> Int {
+  match measure {
+    :details => detail_count(kinds) * one
+    :records => (record_count(kinds) + 1) * one
+    :inner_records => (record_count(kinds) - 1) * one
+    :blocks(size) => (record_count(kinds) + 1).ceil_div(size) * one
+    :groups(level) => header_count(kinds, level) * one
+    :sum(name) => amount_sum(kinds, name)
+    :hash(name, digits) => amount.remainder(amount_sum(kinds, name), 10.power(digits + 18))
+  }
+}
