@@ -9,6 +9,7 @@ import ./discrepancy
 import ./kind
 import ./layout
 import ./sequence
+import ./tracker
 import ./writer
 
 pub type BlockSize = layout.BlockSize
@@ -31,7 +32,7 @@ pub type SequenceMismatch = discrepancy.SequenceMismatch
 pub type OutOfSequence = discrepancy.OutOfSequence
 pub type Owner = discrepancy.Owner
 pub type Checker = checker.Checker
-pub type Group = checker.Group
+pub type Group = tracker.Group
 pub type Report = checker.Report
 pub type Writer<Record: Owned + Copy> = writer.Writer<Record>
 pub type WriteError = writer.WriteError

@@ -94,7 +94,7 @@ fn Writer.end_groups(edit self, staying_open: Int) -> List<Record> fails WriteEr
 
 fn Writer.pass(edit self, record: Record, kind: Kind) fails WriteError {
   _ = @checker.push(kind)
-  if @checker.discrepancies.first() is some(found) { @stop(:rejected(found)) }
+  if @checker.discrepancies().first() is some(found) { @stop(:rejected(found)) }
   if kind is :header(_) { @headers.push(record) }
   if kind is :trailer(_) { _ = @headers.pop() }
 }

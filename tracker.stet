@@ -1,0 +1,205 @@
+// Tracks the open groups of a stream, and gives each one its verdict as it closes.
+//
+// A header always starts a new group, whatever state earlier damage has left, and that group is
+// judged only by what's found from there on. That's what keeps siblings apart.
+
+import ./amount { Amount }
+import ./discrepancy { Discrepancy, OutOfSequence, Owner, Problem, SequenceMismatch }
+import ./figures
+import ./kind { Figure, Header, Kind, Trailer }
+import ./layout { Layout }
+import ./sequence { Run }
+import ./tally { Tally }
+
+// A group that has closed. Its records are those at the positions start..end of the stream.
+pub type Group {
+  pub readonly level: Text,
+  // Its header's number.
+  pub readonly sequence: Int?,
+  pub readonly start: Size,
+  pub readonly end: Size,
+  // What its trailer should state, in the order of the level's controls.
+  pub readonly totals: List<Figure>,
+  // Its own, and those of every group inside it.
+  pub readonly discrepancies: List<Discrepancy>,
+}
+
+pub Group is Equal
+
+pub fn Group.is_accepted(self) -> Bool { @discrepancies.is_empty() }
+
+// Returns what the records add up to for one of the level's controls.
+pub fn Group.total(self, control_name: Str) -> Amount? {
+  @totals.first_where(total => total.name == control_name)?.value
+}
+
+type OpenGroup {
+  start: Size,
+  has_header: Bool,
+  sequence: Int?,
+  children: Run = Run(),
+  tally_before: Tally,
+  // Every discrepancy from this one on was found inside the group.
+  first_discrepancy: Size,
+}
+
+pub type Tracker {
+  pub readonly layout: Layout,
+  // That of the record which is being read, or else of the next one.
+  pub readonly position: Size = 0,
+  tally: Tally,
+  // A group's index here is its depth.
+  open: List<OpenGroup> = [],
+  outermost: Run = Run(),
+  pub readonly discrepancies: List<Discrepancy> = [],
+}
+
+pub fn Tracker.new(take layout: Layout) -> Tracker { Tracker { tally: Tally(layout), layout } }
+
+// Returns the groups that the record closes.
+pub fn Tracker.push(edit self, kind: Kind) -> List<Group> {
+  var closed = List<Group>()
+  match kind {
+    :header(header) => closed = @push_header(header)
+    :trailer(trailer) => closed = @push_trailer(trailer)
+    :detail(_) => while @open.is_empty() or not @layout.holds_details(@open.size - 1) {
+      @open_without_header()
+    }
+    :unreadable(reason) => @report(:unreadable(reason))
+    :filler => {}
+  }
+
+  for amount in kind.amounts() {
+    if not @layout.amount_names.has(amount.name) { @report(:unknown_amount(amount.name)) }
+  }
+
+  @tally.add(@layout, kind)
+  @position += 1
+  closed
+}
+
+// Returns the groups that were still open.
+pub fn Tracker.finish(edit self) -> List<Group> {
+  closed = @cut_off(0)
+  if @tally.records == 0 { @report(:empty) }
+  closed
+}
+
+pub fn Tracker.due_trailer(self) -> Trailer? {
+  group = try @open.last()
+  level = @layout.levels[@open.size - 1]
+  sequence = if level.repeats_sequence { group.sequence } else { none }
+  Trailer { level: level.name, sequence, figures: @totals() }
+}
+
+fn Tracker.push_header(edit self, header: Header) -> List<Group> {
+  depth = @find_depth(header.level) else return []
+  closed = @cut_off(depth)
+  while @open.size < depth { @open_without_header() }
+
+  // The order matters: a break in the run is the parent's, and a lack of a number is the group's.
+  if header.sequence is some(sequence) { @check_order(sequence) }
+  @open_group(has_header: true, sequence: header.sequence)
+  if header.sequence is none and @layout.levels[depth].numbering is not :unchecked {
+    @report(:missing_sequence)
+  }
+
+  closed
+}
+
+fn Tracker.push_trailer(edit self, trailer: Trailer) -> List<Group> {
+  depth = @find_depth(trailer.level) else return []
+  var closed = @cut_off(depth + 1)
+  while @open.size <= depth { @open_without_header() }
+
+  @check_repeated_sequence(trailer.sequence)
+  totals = @totals()
+  for problem in figures.compare(trailer.figures, totals) { @report(problem) }
+  closed.push(@close_group(totals, end: @position + 1))
+  closed
+}
+
+// Checks the number of a group that's about to open against those of its earlier siblings.
+fn Tracker.check_order(edit self, sequence: Int) {
+  depth = @open.size
+  edit run = if depth == 0 { @outermost } else { @open[depth - 1].children }
+  previous = run.previous
+  if not run.advance(@layout.levels[depth].numbering, sequence) {
+    level = @layout.levels[depth].name
+    @report(:out_of_sequence(OutOfSequence { level, sequence, previous }))
+  }
+}
+
+// Checks the number in the trailer of the innermost open group against the one in its header.
+fn Tracker.check_repeated_sequence(edit self, sequence: Int?) {
+  depth = @open.size - 1
+  group = @open[depth]
+  is_checked = group.has_header and (sequence is not none or @layout.levels[depth].repeats_sequence)
+  if is_checked and sequence != group.sequence {
+    @report(:sequence_mismatch(SequenceMismatch { header: group.sequence, trailer: sequence }))
+  }
+}
+
+fn Tracker.find_depth(edit self, level: Str) -> Size? {
+  depth = @layout.depth_of(level)
+  if depth is none { @report(:unknown_level(level)) }
+  depth
+}
+
+// Closes the groups at this depth and further in, whose trailers never came.
+fn Tracker.cut_off(edit self, depth: Size) -> List<Group> {
+  var closed = List<Group>()
+  while @open.size > depth {
+    @report(:missing_trailer)
+    closed.push(@close_group(@totals(), end: @position))
+  }
+
+  closed
+}
+
+// Stands in for a lost header, so that the records after it are charged to a group of their own.
+fn Tracker.open_without_header(edit self) {
+  @open_group(has_header: false, sequence: none)
+  @report(:missing_header)
+}
+
+fn Tracker.open_group(edit self, has_header: Bool, sequence: Int?) {
+  @open.push(OpenGroup {
+    start: @position,
+    has_header,
+    sequence,
+    tally_before: @tally,
+    first_discrepancy: @discrepancies.size,
+  })
+}
+
+fn Tracker.close_group(edit self, take totals: List<Figure>, end: Size) -> Group {
+  group = @open.pop() else panic("only an open group is closed")
+  Group {
+    level: @layout.levels[@open.size].name,
+    sequence: group.sequence,
+    start: group.start,
+    end,
+    totals,
+    discrepancies: copy @discrepancies[group.first_discrepancy..],
+  }
+}
+
+// Returns what the trailer of the innermost open group should state, if it came next.
+fn Tracker.totals(self) -> List<Figure> {
+  depth = @open.size - 1
+  group = @open[depth]
+  @layout.levels[depth].controls.map(control => {
+    value = @tally.measure(@layout, group.tally_before, group.has_header, control.measure)
+    Figure(control.name, value)
+  })
+}
+
+// Charges a problem to the innermost open group.
+fn Tracker.report(edit self, take problem: Problem) {
+  owner = @open.last().map(group => {
+    Owner { level: @layout.levels[@open.size - 1].name, start: group.start }
+  })
+
+  @discrepancies.push(Discrepancy { position: @position, owner, problem })
+}
