@@ -24,11 +24,25 @@ pub fn Report.rejected(self, level: Str) -> List<Group> {
 
 // Checks a stream a record at a time. It keeps the discrepancies, but no records or closed groups.
 pub type Checker { tracker: Tracker }
+  claim @tracker.stream.size == @tracker.position
 
-pub fn Checker.new(take layout: Layout) -> Checker { Checker { tracker: Tracker(layout) } }
+// For claims: the layout, and the records that have been pushed.
+pub spec fn Checker.layout(self) -> Layout { @tracker.layout }
+pub spec fn Checker.stream(self) -> [Kind] { @tracker.stream }
+
+pub fn Checker.new(take layout: Layout) -> Checker {
+  claim result.stream().size == 0 and identical(result.layout(), old layout)
+
+  Checker { tracker: Tracker(layout) }
+}
 
 // Takes the next record, and returns the groups that it closes, from the innermost out.
-pub fn Checker.push(edit self, kind: Kind) -> List<Group> { @tracker.push(kind) }
+pub fn Checker.push(edit self, kind: Kind) -> List<Group> {
+  claim @stream() == (old self).stream() + [kind] and identical(@layout(), (old self).layout())
+  claim every group in result { group.is_rejected_or_balanced(@layout(), @stream()) }
+
+  @tracker.push(kind)
+}
 
 // Returns the position that the next record will have, counting from 0.
 pub fn Checker.position(self) -> Size { @tracker.position }
@@ -41,6 +55,8 @@ pub fn Checker.due_trailer(self) -> Trailer? { @tracker.due_trailer() }
 
 // Ends the stream. The report has every discrepancy, but only the groups that were still open.
 pub fn Checker.finish(take self) -> Report {
+  claim every group in result.groups { not group.is_accepted() }
+
   var tracker = take @tracker
   groups = tracker.finish()
   Report { groups, discrepancies: tracker.discrepancies }

@@ -45,3 +45,26 @@ pub spec fn correct_total(kinds: [Kind], measure: Measure) -> Int {
     :hash(name, digits) => amount.remainder(amount_sum(kinds, name), 10.power(digits + 18))
   }
 }
+
+// Whether these figures give that name at least once, and always with that value.
+pub spec fn states(figures: [Figure], name: Text, value: Int) -> Bool {
+  (any figure in figures { figure.name == name }) and every figure in figures {
+    if figure.name == name { figure.value.value() == value }
+  }
+}
+
+// Whether the records start..end of a stream run from a header of the level to a trailer of it, and
+// that trailer states each control correctly, and has no number but its header's.
+pub spec fn is_balanced(stream: [Kind], start: Int, end: Int, level: Level) -> Bool {
+  0 <= start < end - 1
+    and end <= stream.size
+    and stream[start] is :header(header)
+    and header.level == level.name
+    and stream[end - 1] is :trailer(trailer)
+    and trailer.level == level.name
+    and (trailer.sequence == header.sequence
+      or (trailer.sequence is none and not level.repeats_sequence))
+    and every control in level.controls {
+      states(trailer.figures, control.name, correct_total(stream[start..end - 1], control.measure))
+    }
+}

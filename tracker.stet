@@ -8,6 +8,7 @@ import ./discrepancy { Discrepancy, OutOfSequence, Owner, Problem, SequenceMisma
 import ./figures
 import ./kind { Figure, Header, Kind, Trailer }
 import ./layout { Layout }
+import ./meaning { correct_total, is_balanced }
 import ./sequence { Run }
 import ./tally { Tally }
 
@@ -27,6 +28,13 @@ pub type Group {
 pub Group is Equal
 
 pub fn Group.is_accepted(self) -> Bool { @discrepancies.is_empty() }
+
+// For claims: whether a group is either rejected, or balanced in this stream.
+pub spec fn Group.is_rejected_or_balanced(self, layout: Layout, stream: [Kind]) -> Bool {
+  @discrepancies.size > 0 or any level in layout.levels {
+    level.name == @level and is_balanced(stream, @start, @end, level)
+  }
+}
 
 // Returns what the records add up to for one of the level's controls.
 pub fn Group.total(self, control_name: Str) -> Amount? {
@@ -52,12 +60,42 @@ pub type Tracker {
   open: List<OpenGroup> = [],
   outermost: Run = Run(),
   pub readonly discrepancies: List<Discrepancy> = [],
+  // For claims: every record so far, including one that's being read.
+  pub readonly stream: ProofOnly<List<Kind>> = proof_only([]),
+}
+  claim @position <= @stream.size and @tally.added == @stream[..@position]
+  claim @tally.is_right(@layout)
+  claim @open.size <= @layout.levels.size
+  claim every depth, group in @open { group.fits(@layout, depth, @stream, @position) }
+  claim every group in @open { group.first_discrepancy <= @discrepancies.size }
+  claim every group in @open {
+    group.has_header or group.first_discrepancy < @discrepancies.size
+  }
+
+spec fn OpenGroup.fits(self, layout: Layout, depth: Int, stream: [Kind], position: Int) -> Bool {
+  @start <= position <= stream.size
+    and 0 <= depth < layout.levels.size
+    and @tally_before.added == stream[..@start]
+    and @tally_before.is_right(layout)
+    and if @has_header {
+      @start < stream.size
+        and stream[@start] is :header(header)
+        and header.level == layout.levels[depth].name
+        and header.sequence == @sequence
+    }
 }
 
 pub fn Tracker.new(take layout: Layout) -> Tracker { Tracker { tally: Tally(layout), layout } }
 
 // Returns the groups that the record closes.
 pub fn Tracker.push(edit self, kind: Kind) -> List<Group> {
+  proved require @stream.size == @position
+
+  claim @stream == old @stream + [kind] and @stream.size == @position
+  claim identical(@layout, old @layout)
+  claim every group in result { group.is_rejected_or_balanced(@layout, @stream) }
+
+  @stream = proof_only(@stream + [kind])
   var closed = List<Group>()
   match kind {
     :header(header) => closed = @push_header(header)
@@ -80,6 +118,8 @@ pub fn Tracker.push(edit self, kind: Kind) -> List<Group> {
 
 // Returns the groups that were still open.
 pub fn Tracker.finish(edit self) -> List<Group> {
+  claim every group in result { not group.is_accepted() }
+
   closed = @cut_off(0)
   if @tally.records == 0 { @report(:empty) }
   closed
@@ -93,13 +133,17 @@ pub fn Tracker.due_trailer(self) -> Trailer? {
 }
 
 fn Tracker.push_header(edit self, header: Header) -> List<Group> {
+  proved require @stream.size == @position + 1 and @stream[@position] == :header(header)
+
+  claim every group in result { not group.is_accepted() }
+
   depth = @find_depth(header.level) else return []
   closed = @cut_off(depth)
   while @open.size < depth { @open_without_header() }
 
   // The order matters: a break in the run is the parent's, and a lack of a number is the group's.
   if header.sequence is some(sequence) { @check_order(sequence) }
-  @open_group(has_header: true, sequence: header.sequence)
+  @open.push(@new_group(has_header: true, sequence: header.sequence))
   if header.sequence is none and @layout.levels[depth].numbering is not :unchecked {
     @report(:missing_sequence)
   }
@@ -108,6 +152,10 @@ fn Tracker.push_header(edit self, header: Header) -> List<Group> {
 }
 
 fn Tracker.push_trailer(edit self, trailer: Trailer) -> List<Group> {
+  proved require @stream.size == @position + 1 and @stream[@position] == :trailer(trailer)
+
+  claim every group in result { group.is_rejected_or_balanced(@layout, @stream) }
+
   depth = @find_depth(trailer.level) else return []
   var closed = @cut_off(depth + 1)
   while @open.size <= depth { @open_without_header() }
@@ -148,6 +196,9 @@ fn Tracker.find_depth(edit self, level: Str) -> Size? {
 
 // Closes the groups at this depth and further in, whose trailers never came.
 fn Tracker.cut_off(edit self, depth: Size) -> List<Group> {
+  claim @open.size == min(old @open.size, depth)
+  claim every group in result { not group.is_accepted() }
+
   var closed = List<Group>()
   while @open.size > depth {
     @report(:missing_trailer)
@@ -159,18 +210,21 @@ fn Tracker.cut_off(edit self, depth: Size) -> List<Group> {
 
 // Stands in for a lost header, so that the records after it are charged to a group of their own.
 fn Tracker.open_without_header(edit self) {
-  @open_group(has_header: false, sequence: none)
-  @report(:missing_header)
+  proved require @open.size < @layout.levels.size
+
+  owner = Owner { level: @layout.levels[@open.size].name, start: @position }
+  @open.push(@new_group(has_header: false, sequence: none))
+  @discrepancies.push(Discrepancy { position: @position, owner, problem: :missing_header })
 }
 
-fn Tracker.open_group(edit self, has_header: Bool, sequence: Int?) {
-  @open.push(OpenGroup {
+fn Tracker.new_group(self, has_header: Bool, sequence: Int?) -> OpenGroup {
+  OpenGroup {
     start: @position,
     has_header,
     sequence,
     tally_before: @tally,
     first_discrepancy: @discrepancies.size,
-  })
+  }
 }
 
 fn Tracker.close_group(edit self, take totals: List<Figure>, end: Size) -> Group {
@@ -187,6 +241,19 @@ fn Tracker.close_group(edit self, take totals: List<Figure>, end: Size) -> Group
 
 // Returns what the trailer of the innermost open group should state, if it came next.
 fn Tracker.totals(self) -> List<Figure> {
+  require @open.size > 0
+
+  spec level = @layout.levels[@open.size - 1]
+  spec innermost = @open[@open.size - 1]
+  claim result.size == level.controls.size
+  claim every index, control in level.controls {
+    result[index].name == control.name
+      and if innermost.has_header {
+        result[index].value.value()
+          == correct_total(@stream[innermost.start..@position], control.measure)
+      }
+  }
+
   depth = @open.size - 1
   group = @open[depth]
   @layout.levels[depth].controls.map(control => {
