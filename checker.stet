@@ -40,6 +40,8 @@ pub fn Checker.new(take layout: Layout) -> Checker {
 pub fn Checker.push(edit self, kind: Kind) -> List<Group> {
   claim @stream() == (old self).stream() + [kind] and identical(@layout(), (old self).layout())
   claim every group in result { group.is_rejected_or_balanced(@layout(), @stream()) }
+  claim every group in result { group.is_rejected_or_clear_of(@discrepancies()) }
+  claim (old self).discrepancies().is_prefix_of(@discrepancies())
 
   @tracker.push(kind)
 }
@@ -56,6 +58,7 @@ pub fn Checker.due_trailer(self) -> Trailer? { @tracker.due_trailer() }
 // Ends the stream. The report has every discrepancy, but only the groups that were still open.
 pub fn Checker.finish(take self) -> Report {
   claim every group in result.groups { not group.is_accepted() }
+  claim (old self).discrepancies().is_prefix_of(result.discrepancies)
 
   var tracker = take @tracker
   groups = tracker.finish()

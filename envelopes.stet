@@ -38,9 +38,27 @@ pub type Writer<Record: Owned + Copy> = writer.Writer<Record>
 pub type WriteError = writer.WriteError
 
 // Checks a whole stream. A group's records are then `records[group.start..group.end]`.
-pub fn check<Record>(layout: Layout, records: [Record], classify: fn(Record) -> Kind) -> Report {
+pub fn check<Record>(
+  layout: Layout,
+  records: [Record],
+  classify: pure fn(Record) -> Kind,
+) -> Report {
+  claim every group in result.groups {
+    group.is_rejected_or_balanced(layout, records.map(classify))
+  }
+
+  claim every group in result.groups { group.is_rejected_or_clear_of(result.discrepancies) }
+
   var stream = Checker(layout), groups = List<Group>()
-  for record in records { groups.append(stream.push(classify(record))) }
+  for at, record in records {
+    invariant stream.stream() == records[..at].map(classify) and identical(stream.layout(), layout)
+    invariant every group in groups { group.is_rejected_or_balanced(layout, stream.stream()) }
+    invariant every group in groups { group.is_rejected_or_clear_of(stream.discrepancies()) }
+    invariant every group in groups { group.end <= stream.position() }
+
+    groups.append(stream.push(classify(record)))
+  }
+
   ending = stream.finish()
   Report { groups: groups + ending.groups, discrepancies: ending.discrepancies }
 }

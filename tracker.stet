@@ -24,6 +24,8 @@ pub type Group {
   // Its own, and those of every group inside it.
   pub readonly discrepancies: List<Discrepancy>,
 }
+  // A group is never charged with what was found before it began or after it ended.
+  claim every found in @discrepancies { @start <= found.position <= @end }
 
 pub Group is Equal
 
@@ -34,6 +36,12 @@ pub spec fn Group.is_rejected_or_balanced(self, layout: Layout, stream: [Kind]) 
   @discrepancies.size > 0 or any level in layout.levels {
     level.name == @level and is_balanced(stream, @start, @end, level)
   }
+}
+
+// For claims: whether a group is either rejected, or has none of these after its header and up to
+// its trailer, at any depth.
+pub spec fn Group.is_rejected_or_clear_of(self, discrepancies: [Discrepancy]) -> Bool {
+  @discrepancies.size > 0 or every found in discrepancies { not (@start < found.position < @end) }
 }
 
 // Returns what the records add up to for one of the level's controls.
@@ -71,6 +79,16 @@ pub type Tracker {
   claim every group in @open {
     group.has_header or group.first_discrepancy < @discrepancies.size
   }
+  claim every found in @discrepancies { found.position <= @position }
+  claim every group in @open {
+    every index, found in @discrepancies {
+      if index < group.first_discrepancy {
+        found.position <= group.start
+      } else {
+        found.position >= group.start
+      }
+    }
+  }
 
 spec fn OpenGroup.fits(self, layout: Layout, depth: Int, stream: [Kind], position: Int) -> Bool {
   @start <= position <= stream.size
@@ -85,6 +103,12 @@ spec fn OpenGroup.fits(self, layout: Layout, depth: Int, stream: [Kind], positio
     }
 }
 
+// Whether all the earlier discrepancies are kept, and the new ones are at this position.
+pub spec fn only_added_at(position: Int, before: [Discrepancy], after: [Discrepancy]) -> Bool {
+  before.is_prefix_of(after)
+    and every index in before.size..after.size { after[index].position == position }
+}
+
 pub fn Tracker.new(take layout: Layout) -> Tracker { Tracker { tally: Tally(layout), layout } }
 
 // Returns the groups that the record closes.
@@ -94,6 +118,11 @@ pub fn Tracker.push(edit self, kind: Kind) -> List<Group> {
   claim @stream == old @stream + [kind] and @stream.size == @position
   claim identical(@layout, old @layout)
   claim every group in result { group.is_rejected_or_balanced(@layout, @stream) }
+  claim every group in result {
+    group.is_rejected_or_clear_of(@discrepancies) and group.end <= @position
+  }
+
+  claim only_added_at(old @position, old @discrepancies, @discrepancies)
 
   @stream = proof_only(@stream + [kind])
   var closed = List<Group>()
@@ -101,6 +130,8 @@ pub fn Tracker.push(edit self, kind: Kind) -> List<Group> {
     :header(header) => closed = @push_header(header)
     :trailer(trailer) => closed = @push_trailer(trailer)
     :detail(_) => while @open.is_empty() or not @layout.holds_details(@open.size - 1) {
+      invariant only_added_at(old @position, old @discrepancies, @discrepancies)
+
       @open_without_header()
     }
     :unreadable(reason) => @report(:unreadable(reason))
@@ -108,6 +139,8 @@ pub fn Tracker.push(edit self, kind: Kind) -> List<Group> {
   }
 
   for amount in kind.amounts() {
+    invariant only_added_at(old @position, old @discrepancies, @discrepancies)
+
     if not @layout.amount_names.has(amount.name) { @report(:unknown_amount(amount.name)) }
   }
 
@@ -119,6 +152,7 @@ pub fn Tracker.push(edit self, kind: Kind) -> List<Group> {
 // Returns the groups that were still open.
 pub fn Tracker.finish(edit self) -> List<Group> {
   claim every group in result { not group.is_accepted() }
+  claim only_added_at(old @position, old @discrepancies, @discrepancies)
 
   closed = @cut_off(0)
   if @tally.records == 0 { @report(:empty) }
@@ -136,10 +170,16 @@ fn Tracker.push_header(edit self, header: Header) -> List<Group> {
   proved require @stream.size == @position + 1 and @stream[@position] == :header(header)
 
   claim every group in result { not group.is_accepted() }
+  claim every group in result { group.end <= @position }
+  claim only_added_at(@position, old @discrepancies, @discrepancies)
 
   depth = @find_depth(header.level) else return []
   closed = @cut_off(depth)
-  while @open.size < depth { @open_without_header() }
+  while @open.size < depth {
+    invariant only_added_at(old @position, old @discrepancies, @discrepancies)
+
+    @open_without_header()
+  }
 
   // The order matters: a break in the run is the parent's, and a lack of a number is the group's.
   if header.sequence is some(sequence) { @check_order(sequence) }
@@ -155,14 +195,26 @@ fn Tracker.push_trailer(edit self, trailer: Trailer) -> List<Group> {
   proved require @stream.size == @position + 1 and @stream[@position] == :trailer(trailer)
 
   claim every group in result { group.is_rejected_or_balanced(@layout, @stream) }
+  claim every group in result { group.is_rejected_or_clear_of(@discrepancies) }
+  claim every group in result { group.end <= @position + 1 }
+  claim only_added_at(@position, old @discrepancies, @discrepancies)
 
   depth = @find_depth(trailer.level) else return []
   var closed = @cut_off(depth + 1)
-  while @open.size <= depth { @open_without_header() }
+  while @open.size <= depth {
+    invariant only_added_at(old @position, old @discrepancies, @discrepancies)
+
+    @open_without_header()
+  }
 
   @check_repeated_sequence(trailer.sequence)
   totals = @totals()
-  for problem in figures.compare(trailer.figures, totals) { @report(problem) }
+  for problem in figures.compare(trailer.figures, totals) {
+    invariant only_added_at(old @position, old @discrepancies, @discrepancies)
+
+    @report(problem)
+  }
+
   closed.push(@close_group(totals, end: @position + 1))
   closed
 }
@@ -198,9 +250,13 @@ fn Tracker.find_depth(edit self, level: Str) -> Size? {
 fn Tracker.cut_off(edit self, depth: Size) -> List<Group> {
   claim @open.size == min(old @open.size, depth)
   claim every group in result { not group.is_accepted() }
+  claim every group in result { group.end <= @position }
+  claim only_added_at(@position, old @discrepancies, @discrepancies)
 
   var closed = List<Group>()
   while @open.size > depth {
+    invariant only_added_at(old @position, old @discrepancies, @discrepancies)
+
     @report(:missing_trailer)
     closed.push(@close_group(@totals(), end: @position))
   }
@@ -228,6 +284,8 @@ fn Tracker.new_group(self, has_header: Bool, sequence: Int?) -> OpenGroup {
 }
 
 fn Tracker.close_group(edit self, take totals: List<Figure>, end: Size) -> Group {
+  proved require end >= @position
+
   group = @open.pop() else panic("only an open group is closed")
   Group {
     level: @layout.levels[@open.size].name,
