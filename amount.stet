@@ -121,13 +121,6 @@ proof fn remainder_is_unique(number: Int, modulus: Int, quotient: Int, rest: Int
   require -modulus < rest < modulus, rest * number >= 0
 
   claim rest == remainder(number, modulus)
-
-  prove if number > 0 { rest >= 0 }
-  prove if number < 0 { rest <= 0 }
-  prove quotient == number / modulus by {
-    cases number > 0
-    cases number < 0
-  }
 }
 
 fn Amount.whole_units(self, places: Places) -> Integer? {

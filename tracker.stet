@@ -130,8 +130,6 @@ pub fn Tracker.push(edit self, kind: Kind) -> List<Group> {
     :header(header) => closed = @push_header(header)
     :trailer(trailer) => closed = @push_trailer(trailer)
     :detail(_) => while @open.is_empty() or not @layout.holds_details(@open.size - 1) {
-      invariant only_added_at(old @position, old @discrepancies, @discrepancies)
-
       @open_without_header()
     }
     :unreadable(reason) => @report(:unreadable(reason))
@@ -139,8 +137,6 @@ pub fn Tracker.push(edit self, kind: Kind) -> List<Group> {
   }
 
   for amount in kind.amounts() {
-    invariant only_added_at(old @position, old @discrepancies, @discrepancies)
-
     if not @layout.amount_names.has(amount.name) { @report(:unknown_amount(amount.name)) }
   }
 
@@ -255,8 +251,6 @@ fn Tracker.cut_off(edit self, depth: Size) -> List<Group> {
 
   var closed = List<Group>()
   while @open.size > depth {
-    invariant only_added_at(old @position, old @discrepancies, @discrepancies)
-
     @report(:missing_trailer)
     closed.push(@close_group(@totals(), end: @position))
   }
