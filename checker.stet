@@ -15,6 +15,10 @@ pub data Report {
 pub fn Report.is_clean(self) -> Bool { @discrepancies.is_empty() }
 
 pub fn Report.accepted(self, level: Str) -> List<Group> {
+  claim every group in result {
+    group.level == level and group.is_accepted() and @groups.has(group)
+  }
+
   @groups.filter(group => group.level == level and group.is_accepted())
 }
 

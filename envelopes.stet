@@ -12,13 +12,12 @@ import ./sequence
 import ./tracker
 import ./writer
 
-pub type BlockSize = layout.BlockSize
-
 pub type Amount = amount.Amount
 pub type Layout = layout.Layout
 pub type Level = layout.Level
 pub type Control = layout.Control
 pub type Measure = layout.Measure
+pub type BlockSize = layout.BlockSize
 pub type Numbering = sequence.Numbering
 pub type LayoutError = layout.LayoutError
 pub type Kind = kind.Kind

@@ -97,6 +97,6 @@ pub fn Layout.depth_of(self, level_name: Str) -> Size? {
   @levels.find_where(level => level.name == level_name)
 }
 
-pub fn Layout.holds_details(self, depth: Size) -> Bool {
+internal fn Layout.holds_details(self, depth: Size) -> Bool {
   depth == @levels.size - 1 or @levels[depth].allows_details
 }

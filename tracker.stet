@@ -33,7 +33,7 @@ pub fn Group.is_accepted(self) -> Bool { @discrepancies.is_empty() }
 
 // For claims: whether a group is either rejected, or balanced in this stream.
 pub spec fn Group.is_rejected_or_balanced(self, layout: Layout, stream: [Kind]) -> Bool {
-  @discrepancies.size > 0 or any level in layout.levels {
+  not @is_accepted() or any level in layout.levels {
     level.name == @level and is_balanced(stream, @start, @end, level)
   }
 }
@@ -41,7 +41,7 @@ pub spec fn Group.is_rejected_or_balanced(self, layout: Layout, stream: [Kind]) 
 // For claims: whether a group is either rejected, or has none of these after its header and up to
 // its trailer, at any depth.
 pub spec fn Group.is_rejected_or_clear_of(self, discrepancies: [Discrepancy]) -> Bool {
-  @discrepancies.size > 0 or every found in discrepancies { not (@start < found.position < @end) }
+  not @is_accepted() or every found in discrepancies { not (@start < found.position < @end) }
 }
 
 // Returns what the records add up to for one of the level's controls.
@@ -308,6 +308,12 @@ fn Tracker.totals(self) -> List<Figure> {
 
   depth = @open.size - 1
   group = @open[depth]
+
+  // Without these steps the search is long, and the package's users may have to repeat it.
+  prove group.fits(@layout, depth, @stream, @position)
+  prove group.tally_before.added.is_prefix_of(@tally.added)
+  prove @tally.added[group.tally_before.added.size..] == @stream[group.start..@position]
+
   @layout.levels[depth].controls.map(control => {
     value = @tally.measure(@layout, group.tally_before, group.has_header, control.measure)
     Figure(control.name, value)
