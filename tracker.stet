@@ -309,10 +309,8 @@ fn Tracker.totals(self) -> List<Figure> {
   depth = @open.size - 1
   group = @open[depth]
 
-  // Without these steps the search is long, and the package's users may have to repeat it.
+  // Without this step the search is long, and the package's users may have to repeat it.
   prove group.fits(@layout, depth, @stream, @position)
-  prove group.tally_before.added.is_prefix_of(@tally.added)
-  prove @tally.added[group.tally_before.added.size..] == @stream[group.start..@position]
 
   @layout.levels[depth].controls.map(control => {
     value = @tally.measure(@layout, group.tally_before, group.has_header, control.measure)
