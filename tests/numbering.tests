@@ -1,4 +1,4 @@
-import envelopes { Level }
+import envelopes { Level, Numbering }
 import ./sample { check, messages, verdicts }
 
 fn numbered(repeats_sequence: Bool = true) -> List<Level> {
@@ -7,6 +7,8 @@ fn numbered(repeats_sequence: Bool = true) -> List<Level> {
     Level { name: "batch", numbering: :consecutive_from(1), repeats_sequence },
   ]
 }
+
+fn files(numbering: Numbering) -> List<Level> { [Level { name: "file", numbering }] }
 
 test "numbers start again in each enclosing group" {
   report = check(
@@ -46,7 +48,8 @@ test "outermost groups that are out of order are charged to the stream" {
 }
 
 test "a numbered level's header needs a number" {
-  expect messages(check("file; /file", numbered()))
+  numbering = each(Numbering.unique, :ascending, :consecutive, :consecutive_from(1))
+  expect messages(check("file; /file", files(numbering)))
     == ["record 1, in the file from record 1: the header has no sequence number"]
 }
 
@@ -55,4 +58,30 @@ test "a trailer may leave the number out only if its level says so, and can neve
     == ["record 3, in the batch from record 2: the header's number is 1, but the trailer's is none"]
   expect check("file 1; batch 1; /batch; /file 1", numbered(false)).is_clean()
   expect not check("file 1; batch 1; /batch 2; /file 1", numbered(false)).is_clean()
+}
+
+test "a control number that's used twice is reported, however far apart the two are" {
+  records = "file 7; /file 7; file 3; /file 3; file 7; /file 7"
+  expect messages(check(records, files(:unique)))
+    == ["record 5: the file numbered 7 is out of sequence after 3"]
+  expect check(records, files(:unchecked)).is_clean()
+}
+
+test "a number only has to be unique among its siblings" {
+  levels: List<Level> = [Level { name: "file" }, Level { name: "batch", numbering: :unique }]
+  batch = "batch 7; /batch 7"
+  expect check("file; {batch}; /file; file; {batch}; /file", levels).is_clean()
+  expect verdicts(check("file; {batch}; {batch}; /file", levels))
+    == "batch 1..3, batch 3..5, !file 0..6"
+}
+
+test "a rejected group has its header's number, so that the sender can be told" {
+  report = check("file 1; batch 1; /batch 9; batch 2; batch 3; /batch 3; /batch 4", numbered())
+  expect report.rejected("batch").map(batch => batch.sequence) == [1, 2, none]
+  expect report.rejected("file").map(file => file.sequence) == [1]
+}
+
+test "a trailer that has lost its header isn't also charged with a wrong number" {
+  expect messages(check("file 1; /batch 1; /file 1", numbered()))
+    == ["record 2, in the batch from record 2: the header is missing"]
 }

@@ -27,6 +27,12 @@ test "a stream that's cut short keeps the batches that were complete" {
   ]
 }
 
+test "a group without a trailer has the totals that one should have stated" {
+  report = check("file; batch; pay 5; pay 0.5; batch; pay 2")
+  expect report.groups.map(group => group.totals.map(it => "{it.name}={it.value}").join(" "))
+    == ["count=2 total=5.5", "count=1 total=2", "batches=2 total=7.5"]
+}
+
 test "a trailer is needed even by a level that has no controls" {
   var bare = levels()
   for edit level in bare { level.controls = [] }

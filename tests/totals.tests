@@ -50,6 +50,13 @@ test "names that the layout lacks are discrepancies" {
   expect verdicts(report) == "!batch 1..6, !file 0..7"
 }
 
+test "an amount that the layout lacks is charged to its header's own group" {
+  report = check("file; batch fee=1; /batch count=0 total=0; /file batches=1 total=0")
+  expect verdicts(report) == "!batch 1..3, !file 0..4"
+  expect messages(report)
+    == ["record 2, in the batch from record 2: no control adds up the amount fee"]
+}
+
 test "a batch's verdict comes with its trailer, before the stream ends" {
   var checker = Checker(layout_of(levels()))
   for record in ["file", "batch", "pay 1"] { expect checker.push(classify(record)).is_empty() }
