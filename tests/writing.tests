@@ -1,6 +1,8 @@
-import envelopes { Discrepancy, Level, Trailer, Writer }
+import envelopes { Discrepancy, Kind, Level, Trailer, Writer }
 import random
+import ./generated
 import ./model { Line }
+import ./reference { expected_report, totals_of }
 import ./sample { classify, layout_of, levels }
 
 fn make_trailer(_header: Text, trailer: Trailer) -> Text? {
@@ -90,4 +92,69 @@ test "whatever the writer returns for a damaged stream is sound" (seed: u64) {
   }
 
   expect model.is_sound_stream(output)
+}
+
+// Adds a trailer wherever a header, an outer trailer or the end would cut a group off. It doesn't
+// look for damage.
+fn with_trailers(levels: [Level], records: [Kind]) -> List<Kind> {
+  var output = List<Kind>(), starts = List<Int>()
+  for at in 0..=records.size {
+    staying_open = match records.get(at) {
+      some(:header(it)) => levels.find_where(level => level.name == it.level) else starts.size
+      some(:trailer(it)) =>
+        (levels.find_where(level => level.name == it.level) else starts.size) + 1
+      some(_) => starts.size
+      none => 0
+    }
+
+    while starts.size > staying_open {
+      group = output[starts.remove(starts.size - 1)..]
+      :header(header) = group[0] else panic("a group starts with its header")
+      level = levels.first_where(it => it.name == header.level) else continue
+      sequence = if level.repeats_sequence { header.sequence } else { none }
+      output.push(:trailer(Trailer {
+        level: level.name,
+        sequence,
+        figures: totals_of(level, group),
+      }))
+    }
+
+    record = records.get(at) else break
+    if record is :header(_) { starts.push(output.size) }
+    if record is :trailer(_) { _ = starts.pop() }
+    output.push(record)
+  }
+
+  output
+}
+
+fn as_is(record: Kind) -> Kind { record }
+
+fn make_kind(header: Kind, trailer: Trailer) -> Kind? {
+  if header is :header(it) and it.level == trailer.level { :trailer(trailer) } else { none }
+}
+
+test "for any layout, the writer adds just the trailers, or fails at the first damage" (seed: u64) {
+  var rng = random.new(seed)
+  any_levels = generated.any_levels(edit rng)
+  layout = layout_of(any_levels)
+  var records = generated.sound_stream(edit rng, any_levels)
+  expect envelopes.add_trailers(layout, records, as_is, make_kind) == records
+
+  share_kept = rng.float()
+  records = records.filter(record => record is not :trailer(_) or rng.chance(share_kept))
+  for _ in 0..3 {
+    output = with_trailers(any_levels, records)
+    if expected_report(any_levels, output).discrepancies.first() is some(first) {
+      _ = envelopes.add_trailers(layout, records, as_is, make_kind) catch error {
+        expect error == :rejected(first)
+        return
+      }
+
+      panic("the writer let this through: {first}")
+    }
+
+    expect envelopes.add_trailers(layout, records, as_is, make_kind) == output
+    generated.damage(edit rng, edit records)
+  }
 }
