@@ -23,6 +23,12 @@ pub Amount is Shown {
 // For claims: the number, counted in units of its 18th place.
 pub spec fn Amount.value(self) -> Int { @scaled.value() }
 
+pub proof fn Amount.equals_by_value(self, other: Amount) {
+  claim (self == other) == (@value() == other.value())
+
+  @scaled.equals_by_value(other.scaled)
+}
+
 // For claims: what's left of a number after whole multiples of the modulus, with the number's sign.
 pub spec fn remainder(number: Int, modulus: Int) -> Int {
   if modulus > 0 { number % modulus } else { number }

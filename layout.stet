@@ -1,5 +1,6 @@
 // The user's description of a format: its levels, and what each level's trailer has to state.
 
+import ./meaning { adds_up, is_summed }
 import ./sequence { Numbering }
 
 pub type BlockSize = Int where it >= 1
@@ -69,13 +70,26 @@ pub LayoutError is Shown {
 
 // Takes the levels from the outermost to the innermost.
 pub fn Layout.new(take levels: List<Level>) -> Layout fails LayoutError {
+  claim if succeeds { result.levels == old levels }
+  claim if succeeds {
+    every name: Text { result.amount_names.has(name) == is_summed(old levels, name) }
+  }
+
   if levels.is_empty() { fail :no_levels }
 
   var amount_names = List<Text>()
   for depth, level in levels {
+    invariant every name: Text { amount_names.has(name) == is_summed(levels[..depth], name) }
+
     if levels[..depth].any(outer => outer.name == level.name) { fail :repeated_level(level.name) }
 
     for index, control in level.controls {
+      invariant every name: Text {
+        amount_names.has(name)
+          == (is_summed(levels[..depth], name)
+            or level.controls[..index].any(it => adds_up(it, name)))
+      }
+
       if level.controls[..index].any(earlier => earlier.name == control.name) {
         fail :repeated_control(control.name)
       }

@@ -3,7 +3,8 @@
 
 import ./amount
 import ./kind { Figure, Kind }
-import ./layout { Level, Measure }
+import ./layout { Control, Level, Measure }
+import ./sequence { Numbering }
 
 const one = 1_000_000_000_000_000_000
 
@@ -33,6 +34,15 @@ pub spec fn carried(kind: Kind, name: Text) -> Int {
 
 pub spec fn amount_sum(kinds: [Kind], name: Text) -> Int { kinds.sum(kind => carried(kind, name)) }
 
+pub spec fn adds_up(control: Control, name: Text) -> Bool {
+  control.measure is :sum(summed) | :hash(summed, _) and summed == name
+}
+
+// Whether some control adds up the amounts that have this name.
+pub spec fn is_summed(levels: [Level], name: Text) -> Bool {
+  levels.any(level => level.controls.any(control => adds_up(control, name)))
+}
+
 // What a trailer should state after these records, the first of which is its group's header.
 pub spec fn correct_total(kinds: [Kind], measure: Measure) -> Int {
   match measure {
@@ -50,6 +60,26 @@ pub spec fn correct_total(kinds: [Kind], measure: Measure) -> Int {
 pub spec fn states(figures: [Figure], name: Text, value: Int) -> Bool {
   (any figure in figures { figure.name == name }) and every figure in figures {
     if figure.name == name { figure.value.value() == value }
+  }
+}
+
+// Whether these figures are just the totals, each at least once, in any order.
+pub spec fn agree(figures: [Figure], totals: [Figure]) -> Bool {
+  (every total in totals { states(figures, total.name, total.value.value()) })
+    and every figure in figures {
+      any total in totals { total.name == figure.name }
+    }
+}
+
+// Whether a group may have this number, after siblings that had the earlier ones.
+pub spec fn is_in_sequence(numbering: Numbering, earlier: [Int], number: Int) -> Bool {
+  match numbering {
+    :unchecked => true
+    :unique => not earlier.has(number)
+    :ascending => earlier.size == 0 or number > earlier[earlier.size - 1]
+    :consecutive => earlier.size == 0 or number == earlier[earlier.size - 1] + 1
+    :consecutive_from(first) => number
+      == if earlier.size == 0 { first } else { earlier[earlier.size - 1] + 1 }
   }
 }
 
