@@ -26,16 +26,25 @@ pub fn Report.rejected(self, level: Str) -> List<Group> {
   @groups.filter(group => group.level == level and not group.is_accepted())
 }
 
+// For claims: whether damage is reported to each group around it, and to the stream.
+pub spec fn is_reported_everywhere(groups: [Group], discrepancies: [Discrepancy]) -> Bool {
+  tracker.are_reported_outward(groups) and every group in groups {
+    group.lists_those_inside(discrepancies) and group.is_reported_in(discrepancies)
+  }
+}
+
 // Checks a stream a record at a time. It keeps the discrepancies, but no records or closed groups.
 pub type Checker { tracker: Tracker }
-  claim @tracker.stream.size == @tracker.position
+  claim @tracker.stream.size == @tracker.position and @tracker.is_past_closed()
 
-// For claims: the layout, and the records that have been pushed.
+// For claims: the layout, the records that have been pushed, and the groups that were returned.
 pub spec fn Checker.layout(self) -> Layout { @tracker.layout }
 pub spec fn Checker.stream(self) -> [Kind] { @tracker.stream }
+pub spec fn Checker.groups(self) -> [Group] { @tracker.closed }
 
 pub fn Checker.new(take layout: Layout) -> Checker {
-  claim result.stream().size == 0 and identical(result.layout(), old layout)
+  claim result.stream().size == 0 and result.groups().size == 0
+  claim identical(result.layout(), old layout)
 
   Checker { tracker: Tracker(layout) }
 }
@@ -44,7 +53,7 @@ pub fn Checker.new(take layout: Layout) -> Checker {
 pub fn Checker.push(edit self, kind: Kind) -> List<Group> {
   claim @stream() == (old self).stream() + [kind] and identical(@layout(), (old self).layout())
   claim every group in result { group.is_rejected_or_balanced(@layout(), @stream()) }
-  claim every group in result { group.is_rejected_or_clear_of(@discrepancies()) }
+  claim @groups() == (old self).groups() + result
   claim (old self).discrepancies().is_prefix_of(@discrepancies())
 
   @tracker.push(kind)
@@ -62,6 +71,7 @@ pub fn Checker.due_trailer(self) -> Trailer? { @tracker.due_trailer() }
 // Ends the stream. The report has every discrepancy, but only the groups that were still open.
 pub fn Checker.finish(take self) -> Report {
   claim every group in result.groups { not group.is_accepted() }
+  claim is_reported_everywhere((old self).groups() + result.groups, result.discrepancies)
   claim (old self).discrepancies().is_prefix_of(result.discrepancies)
 
   var tracker = take @tracker

@@ -46,14 +46,13 @@ pub fn check<Record>(
     group.is_rejected_or_balanced(layout, records.map(classify))
   }
 
-  claim every group in result.groups { group.is_rejected_or_clear_of(result.discrepancies) }
+  claim checker.is_reported_everywhere(result.groups, result.discrepancies)
 
   var stream = Checker(layout), groups = List<Group>()
   for at, record in records {
     invariant stream.stream() == records[..at].map(classify) and identical(stream.layout(), layout)
     invariant every group in groups { group.is_rejected_or_balanced(layout, stream.stream()) }
-    invariant every group in groups { group.is_rejected_or_clear_of(stream.discrepancies()) }
-    invariant every group in groups { group.end <= stream.position() }
+    invariant groups == stream.groups()
 
     groups.append(stream.push(classify(record)))
   }

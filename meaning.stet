@@ -2,7 +2,7 @@
 // shares no code with the package. Numbers are exact, and count the same units as `Amount.value`.
 
 import ./amount
-import ./kind { Figure, Kind }
+import ./kind { Figure, Kind, Trailer }
 import ./layout { Control, Level, Measure }
 import ./sequence { Numbering }
 
@@ -83,18 +83,26 @@ pub spec fn is_in_sequence(numbering: Numbering, earlier: [Int], number: Int) ->
   }
 }
 
+// Whether a trailer is right for these records, the first of which is its group's header.
+pub spec fn is_right_trailer(level: Level, kinds: [Kind], trailer: Trailer) -> Bool {
+  kinds.first() is some(:header(header))
+    and (trailer.sequence == header.sequence
+      or (trailer.sequence is none and not level.repeats_sequence))
+    and (every control in level.controls {
+      states(trailer.figures, control.name, correct_total(kinds, control.measure))
+    })
+    and every figure in trailer.figures {
+      any control in level.controls { control.name == figure.name }
+    }
+}
+
 // Whether the records start..end of a stream run from a header of the level to a trailer of it, and
 // that trailer states each control correctly, and has no number but its header's.
 pub spec fn is_balanced(stream: [Kind], start: Int, end: Int, level: Level) -> Bool {
   0 <= start < end - 1
     and end <= stream.size
-    and stream[start] is :header(header)
-    and header.level == level.name
+    and is_header_of(stream[start], level.name)
     and stream[end - 1] is :trailer(trailer)
     and trailer.level == level.name
-    and (trailer.sequence == header.sequence
-      or (trailer.sequence is none and not level.repeats_sequence))
-    and every control in level.controls {
-      states(trailer.figures, control.name, correct_total(stream[start..end - 1], control.measure))
-    }
+    and is_right_trailer(level, stream[start..end - 1], trailer)
 }

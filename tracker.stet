@@ -8,7 +8,7 @@ import ./discrepancy { Discrepancy, OutOfSequence, Owner, Problem, SequenceMisma
 import ./figures
 import ./kind { Figure, Header, Kind, Trailer }
 import ./layout { Layout }
-import ./meaning { correct_total, is_balanced }
+import ./meaning { correct_total, is_balanced, is_right_trailer }
 import ./sequence { Run }
 import ./tally { Tally }
 
@@ -38,10 +38,32 @@ pub spec fn Group.is_rejected_or_balanced(self, layout: Layout, stream: [Kind]) 
   }
 }
 
-// For claims: whether a group is either rejected, or has none of these after its header and up to
-// its trailer, at any depth.
-pub spec fn Group.is_rejected_or_clear_of(self, discrepancies: [Discrepancy]) -> Bool {
-  not @is_accepted() or every found in discrepancies { not (@start < found.position < @end) }
+// For claims: whether a group lists each of these that's after its first record and up to its last,
+// at any depth.
+pub spec fn Group.lists_those_inside(self, discrepancies: [Discrepancy]) -> Bool {
+  every found in discrepancies {
+    if @start < found.position < @end { @discrepancies.has(found) }
+  }
+}
+
+// For claims: whether each of a group's discrepancies is among these.
+pub spec fn Group.is_reported_in(self, discrepancies: [Discrepancy]) -> Bool {
+  every found in @discrepancies { discrepancies.has(found) }
+}
+
+// For claims: whether each group is either before a later one, or inside it and reported to it.
+pub spec fn are_reported_outward(groups: [Group]) -> Bool {
+  opaque
+
+  every index, outer in groups {
+    every earlier in 0..index {
+      inner = groups[earlier]
+      inner.end <= outer.start
+        or (outer.start <= inner.start
+          and inner.end <= outer.end
+          and inner.is_reported_in(outer.discrepancies))
+    }
+  }
 }
 
 // Returns what the records add up to for one of the level's controls.
@@ -70,6 +92,8 @@ pub type Tracker {
   pub readonly discrepancies: List<Discrepancy> = [],
   // For claims: every record so far, including one that's being read.
   pub readonly stream: ProofOnly<List<Kind>> = proof_only([]),
+  // For claims: the groups that have closed, in that order.
+  pub readonly closed: ProofOnly<List<Group>> = proof_only([]),
 }
   claim @position <= @stream.size and @tally.added == @stream[..@position]
   claim @tally.is_right(@layout)
@@ -89,6 +113,28 @@ pub type Tracker {
       }
     }
   }
+  claim every depth, inner in @open {
+    every outer in 0..depth {
+      @open[outer].start <= inner.start
+        and @open[outer].first_discrepancy <= inner.first_discrepancy
+    }
+  }
+  claim every inner in @closed {
+    every outer in @open {
+      inner.end <= outer.start
+        or (outer.start <= inner.start
+          and inner.is_reported_in(@discrepancies[outer.first_discrepancy..]))
+    }
+  }
+  claim every group in @closed { group.is_reported_in(@discrepancies) }
+  claim are_reported_outward(@closed)
+
+// Whether the record at `position` is in none of the closed groups, and none lacks a discrepancy.
+pub spec fn Tracker.is_past_closed(self) -> Bool {
+  every group in @closed {
+    group.end <= @position and group.lists_those_inside(@discrepancies)
+  }
+}
 
 spec fn OpenGroup.fits(self, layout: Layout, depth: Int, stream: [Kind], position: Int) -> Bool {
   @start <= position <= stream.size
@@ -113,15 +159,12 @@ pub fn Tracker.new(take layout: Layout) -> Tracker { Tracker { tally: Tally(layo
 
 // Returns the groups that the record closes.
 pub fn Tracker.push(edit self, kind: Kind) -> List<Group> {
-  proved require @stream.size == @position
+  proved require @stream.size == @position and @is_past_closed()
 
+  claim @is_past_closed() and @closed == old @closed + result
   claim @stream == old @stream + [kind] and @stream.size == @position
   claim identical(@layout, old @layout)
   claim every group in result { group.is_rejected_or_balanced(@layout, @stream) }
-  claim every group in result {
-    group.is_rejected_or_clear_of(@discrepancies) and group.end <= @position
-  }
-
   claim only_added_at(old @position, old @discrepancies, @discrepancies)
 
   @stream = proof_only(@stream + [kind])
@@ -147,6 +190,9 @@ pub fn Tracker.push(edit self, kind: Kind) -> List<Group> {
 
 // Returns the groups that were still open.
 pub fn Tracker.finish(edit self) -> List<Group> {
+  proved require @is_past_closed()
+
+  claim @is_past_closed() and @closed == old @closed + result
   claim every group in result { not group.is_accepted() }
   claim only_added_at(old @position, old @discrepancies, @discrepancies)
 
@@ -164,9 +210,10 @@ pub fn Tracker.due_trailer(self) -> Trailer? {
 
 fn Tracker.push_header(edit self, header: Header) -> List<Group> {
   proved require @stream.size == @position + 1 and @stream[@position] == :header(header)
+  proved require @is_past_closed()
 
+  claim @is_past_closed() and @closed == old @closed + result
   claim every group in result { not group.is_accepted() }
-  claim every group in result { group.end <= @position }
   claim only_added_at(@position, old @discrepancies, @discrepancies)
 
   depth = @find_depth(header.level) else return []
@@ -189,10 +236,14 @@ fn Tracker.push_header(edit self, header: Header) -> List<Group> {
 
 fn Tracker.push_trailer(edit self, trailer: Trailer) -> List<Group> {
   proved require @stream.size == @position + 1 and @stream[@position] == :trailer(trailer)
+  proved require @is_past_closed()
 
+  claim @closed == old @closed + result
   claim every group in result { group.is_rejected_or_balanced(@layout, @stream) }
-  claim every group in result { group.is_rejected_or_clear_of(@discrepancies) }
-  claim every group in result { group.end <= @position + 1 }
+  claim every group in @closed {
+    group.end <= @position + 1 and group.lists_those_inside(@discrepancies)
+  }
+
   claim only_added_at(@position, old @discrepancies, @discrepancies)
 
   depth = @find_depth(trailer.level) else return []
@@ -203,16 +254,47 @@ fn Tracker.push_trailer(edit self, trailer: Trailer) -> List<Group> {
     @open_without_header()
   }
 
+  spec innermost = @open[depth]
+  prove @open.size == depth + 1 and innermost.fits(@layout, depth, @stream, @position)
+  totals = @check_trailer(trailer)
+  group = @close_group(totals, end: @position + 1)
+  prove if group.is_accepted() { innermost.has_header and innermost.start < @position }
+  prove if group.is_accepted() {
+    is_right_trailer(@layout.levels[depth], @stream[group.start..@position], trailer)
+  }
+
+  prove if group.is_accepted() {
+    is_balanced(@stream, group.start, group.end, @layout.levels[depth])
+  }
+
+  closed.push(group)
+  closed
+}
+
+// Checks the trailer of the innermost open group, and returns the totals that it should state.
+fn Tracker.check_trailer(edit self, trailer: Trailer) -> List<Figure> {
+  proved require @open.size > 0 and @is_past_closed()
+
+  spec level = (old @layout).levels[old @open.size - 1]
+  spec innermost = (old @open)[old @open.size - 1]
+  claim @is_past_closed()
+  claim only_added_at(@position, old @discrepancies, @discrepancies)
+  claim if innermost.has_header and innermost.start < @position {
+    (@discrepancies.size == old @discrepancies.size)
+      == is_right_trailer(level, @stream[innermost.start..@position], trailer)
+  }
+
   @check_repeated_sequence(trailer.sequence)
   totals = @totals()
-  for problem in figures.compare(trailer.figures, totals) {
+  spec reported = @discrepancies.size
+  for at, problem in figures.compare(trailer.figures, totals) {
     invariant only_added_at(old @position, old @discrepancies, @discrepancies)
+    invariant @discrepancies.size == reported + at
 
     @report(problem)
   }
 
-  closed.push(@close_group(totals, end: @position + 1))
-  closed
+  totals
 }
 
 // Checks the number of a group that's about to open against those of its earlier siblings.
@@ -244,13 +326,17 @@ fn Tracker.find_depth(edit self, level: Str) -> Size? {
 
 // Closes the groups at this depth and further in, whose trailers never came.
 fn Tracker.cut_off(edit self, depth: Size) -> List<Group> {
+  proved require @is_past_closed()
+
+  claim @is_past_closed() and @closed == old @closed + result
   claim @open.size == min(old @open.size, depth)
   claim every group in result { not group.is_accepted() }
-  claim every group in result { group.end <= @position }
   claim only_added_at(@position, old @discrepancies, @discrepancies)
 
   var closed = List<Group>()
   while @open.size > depth {
+    invariant @is_past_closed() and @closed == old @closed + closed
+
     @report(:missing_trailer)
     closed.push(@close_group(@totals(), end: @position))
   }
@@ -260,7 +346,9 @@ fn Tracker.cut_off(edit self, depth: Size) -> List<Group> {
 
 // Stands in for a lost header, so that the records after it are charged to a group of their own.
 fn Tracker.open_without_header(edit self) {
-  proved require @open.size < @layout.levels.size
+  proved require @open.size < @layout.levels.size and @is_past_closed()
+
+  claim @is_past_closed()
 
   owner = Owner { level: @layout.levels[@open.size].name, start: @position }
   @open.push(@new_group(has_header: false, sequence: none))
@@ -278,10 +366,12 @@ fn Tracker.new_group(self, has_header: Bool, sequence: Int?) -> OpenGroup {
 }
 
 fn Tracker.close_group(edit self, take totals: List<Figure>, end: Size) -> Group {
-  proved require end >= @position
+  proved require end >= @position and @is_past_closed()
+
+  claim result.lists_those_inside(@discrepancies)
 
   group = @open.pop() else panic("only an open group is closed")
-  Group {
+  closed = Group {
     level: @layout.levels[@open.size].name,
     sequence: group.sequence,
     start: group.start,
@@ -289,6 +379,9 @@ fn Tracker.close_group(edit self, take totals: List<Figure>, end: Size) -> Group
     totals,
     discrepancies: copy @discrepancies[group.first_discrepancy..],
   }
+
+  @closed = proof_only(@closed + [closed])
+  closed
 }
 
 // Returns what the trailer of the innermost open group should state, if it came next.
