@@ -71,6 +71,10 @@ pub fn Checker.due_trailer(self) -> Trailer? { @tracker.due_trailer() }
 // Ends the stream. The report has every discrepancy, but only the groups that were still open.
 pub fn Checker.finish(take self) -> Report {
   claim every group in result.groups { not group.is_accepted() }
+  claim every group in (old self).groups() + result.groups {
+    group.describes((old self).layout(), (old self).stream())
+  }
+
   claim is_reported_everywhere((old self).groups() + result.groups, result.discrepancies)
   claim (old self).discrepancies().is_prefix_of(result.discrepancies)
 

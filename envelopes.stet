@@ -46,6 +46,7 @@ pub fn check<Record>(
     group.is_rejected_or_balanced(layout, records.map(classify))
   }
 
+  claim every group in result.groups { group.describes(layout, records.map(classify)) }
   claim checker.is_reported_everywhere(result.groups, result.discrepancies)
 
   var stream = Checker(layout), groups = List<Group>()

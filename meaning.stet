@@ -16,6 +16,10 @@ pub spec fn is_header_of(kind: Kind, level: Text) -> Bool {
   kind is :header(header) and header.level == level
 }
 
+pub spec fn is_trailer_of(kind: Kind, level: Text) -> Bool {
+  kind is :trailer(trailer) and trailer.level == level
+}
+
 pub spec fn header_count(kinds: [Kind], level: Text) -> Int {
   kinds.count(kind => is_header_of(kind, level))
 }
@@ -53,6 +57,17 @@ pub spec fn correct_total(kinds: [Kind], measure: Measure) -> Int {
     :groups(level) => header_count(kinds, level) * one
     :sum(name) => amount_sum(kinds, name)
     :hash(name, digits) => amount.remainder(amount_sum(kinds, name), 10.power(digits + 18))
+  }
+}
+
+// Whether these are the level's controls in order, with their correct totals for these records, if
+// the first of those is the group's header.
+pub spec fn are_totals(totals: [Figure], level: Level, kinds: [Kind]) -> Bool {
+  totals.size == level.controls.size and every index, control in level.controls {
+    totals[index].name == control.name
+      and if kinds.size > 0 and is_header_of(kinds[0], level.name) {
+        totals[index].value.value() == correct_total(kinds, control.measure)
+      }
   }
 }
 

@@ -7,8 +7,8 @@ import ./amount { Amount }
 import ./discrepancy { Discrepancy, OutOfSequence, Owner, Problem, SequenceMismatch }
 import ./figures
 import ./kind { Figure, Header, Kind, Trailer }
-import ./layout { Layout }
-import ./meaning { correct_total, is_balanced, is_right_trailer }
+import ./layout { Layout, Level }
+import ./meaning { are_totals, is_balanced, is_header_of, is_right_trailer, is_trailer_of }
 import ./sequence { Run }
 import ./tally { Tally }
 
@@ -35,6 +35,24 @@ pub fn Group.is_accepted(self) -> Bool { @discrepancies.is_empty() }
 pub spec fn Group.is_rejected_or_balanced(self, layout: Layout, stream: [Kind]) -> Bool {
   not @is_accepted() or any level in layout.levels {
     level.name == @level and is_balanced(stream, @start, @end, level)
+  }
+}
+
+// For claims: whether a group has its header's number and its records' totals, whatever its
+// verdict.
+pub spec fn Group.describes(self, layout: Layout, stream: [Kind]) -> Bool {
+  opaque
+
+  if not (@start < stream.size and @start <= @end <= stream.size) { return false }
+  has_trailer = @start < @end and is_trailer_of(stream[@end - 1], @level)
+  number = if stream[@start] is :header(header) and header.level == @level {
+    header.sequence
+  } else {
+    none
+  }
+
+  @sequence == number and any level in layout.levels {
+    level.name == @level and are_totals(@totals, level, stream[@start..@end - Int(has_trailer)])
   }
 }
 
@@ -128,6 +146,30 @@ pub type Tracker {
   }
   claim every group in @closed { group.is_reported_in(@discrepancies) }
   claim are_reported_outward(@closed)
+  claim every group in @closed { group.describes(@layout, @stream) }
+  claim every depth, group in @open {
+    every at in group.start..@position {
+      group.may_have(@layout.levels[depth].name, at, @stream[at])
+    }
+  }
+
+// Whether an open group of this level may have that record at that position, and stay open.
+spec fn OpenGroup.may_have(self, level: Text, at: Int, kind: Kind) -> Bool {
+  not is_trailer_of(kind, level) and if is_header_of(kind, level) { at == @start }
+}
+
+// Whether each open group may have the record that's being read.
+spec fn Tracker.has_made_room(self) -> Bool {
+  @position < @stream.size and every depth, group in @open {
+    group.may_have(@layout.levels[depth].name, @position, @stream[@position])
+  }
+}
+
+proof fn Group.describes_longer(self, layout: Layout, stream: [Kind], next: Kind) {
+  require @describes(layout, stream)
+
+  claim @describes(layout, stream + [next])
+}
 
 // Whether the record at `position` is in none of the closed groups, and none lacks a discrepancy.
 pub spec fn Tracker.is_past_closed(self) -> Bool {
@@ -136,17 +178,21 @@ pub spec fn Tracker.is_past_closed(self) -> Bool {
   }
 }
 
+spec fn Tracker.innermost_level(self) -> Level { @layout.levels[max(@open.size - 1, 0)] }
+
+// Those that the innermost open group has had so far, or the stream if none is open.
+spec fn Tracker.innermost_records(self) -> [Kind] {
+  @stream[(if @open.size == 0 { 0 } else { @open[@open.size - 1].start })..@position]
+}
+
 spec fn OpenGroup.fits(self, layout: Layout, depth: Int, stream: [Kind], position: Int) -> Bool {
   @start <= position <= stream.size
     and 0 <= depth < layout.levels.size
     and @tally_before.added == stream[..@start]
     and @tally_before.is_right(layout)
-    and if @has_header {
-      @start < stream.size
-        and stream[@start] is :header(header)
-        and header.level == layout.levels[depth].name
-        and header.sequence == @sequence
-    }
+    and @start < stream.size
+    and @has_header == is_header_of(stream[@start], layout.levels[depth].name)
+    and @sequence == if @has_header and stream[@start] is :header(it) { it.sequence } else { none }
 }
 
 // Whether all the earlier discrepancies are kept, and the new ones are at this position.
@@ -166,6 +212,10 @@ pub fn Tracker.push(edit self, kind: Kind) -> List<Group> {
   claim identical(@layout, old @layout)
   claim every group in result { group.is_rejected_or_balanced(@layout, @stream) }
   claim only_added_at(old @position, old @discrepancies, @discrepancies)
+
+  prove every group in @closed { group.describes(@layout, @stream + [kind]) } by {
+    group.describes_longer(@layout, @stream, kind)
+  }
 
   @stream = proof_only(@stream + [kind])
   var closed = List<Group>()
@@ -215,23 +265,31 @@ fn Tracker.push_header(edit self, header: Header) -> List<Group> {
   claim @is_past_closed() and @closed == old @closed + result
   claim every group in result { not group.is_accepted() }
   claim only_added_at(@position, old @discrepancies, @discrepancies)
+  claim @has_made_room()
 
   depth = @find_depth(header.level) else return []
   closed = @cut_off(depth)
-  while @open.size < depth {
-    invariant only_added_at(old @position, old @discrepancies, @discrepancies)
+  @open_up_to(depth)
+  @open_with_header(header)
+  closed
+}
 
-    @open_without_header()
-  }
+// Opens the next level in, which is this header's.
+fn Tracker.open_with_header(edit self, header: Header) {
+  proved require @stream.size == @position + 1 and @stream[@position] == :header(header)
+  proved require @open.size < @layout.levels.size
+    and @layout.levels[@open.size].name == header.level
+  proved require @is_past_closed()
+
+  claim @is_past_closed() and @has_made_room()
+  claim only_added_at(@position, old @discrepancies, @discrepancies)
 
   // The order matters: a break in the run is the parent's, and a lack of a number is the group's.
   if header.sequence is some(sequence) { @check_order(sequence) }
   @open.push(@new_group(has_header: true, sequence: header.sequence))
-  if header.sequence is none and @layout.levels[depth].numbering is not :unchecked {
+  if header.sequence is none and @layout.levels[@open.size - 1].numbering is not :unchecked {
     @report(:missing_sequence)
   }
-
-  closed
 }
 
 fn Tracker.push_trailer(edit self, trailer: Trailer) -> List<Group> {
@@ -245,17 +303,32 @@ fn Tracker.push_trailer(edit self, trailer: Trailer) -> List<Group> {
   }
 
   claim only_added_at(@position, old @discrepancies, @discrepancies)
+  claim @has_made_room()
 
   depth = @find_depth(trailer.level) else return []
   var closed = @cut_off(depth + 1)
-  while @open.size <= depth {
-    invariant only_added_at(old @position, old @discrepancies, @discrepancies)
+  @open_up_to(depth + 1)
+  closed.push(@close_with_trailer(trailer))
+  closed
+}
 
-    @open_without_header()
+// Closes the innermost open group, whose trailer this is.
+fn Tracker.close_with_trailer(edit self, trailer: Trailer) -> Group {
+  proved require @stream.size == @position + 1 and @stream[@position] == :trailer(trailer)
+  proved require @open.size > 0 and @innermost_level().name == trailer.level
+  proved require @is_past_closed()
+
+  claim @closed == old @closed + [result] and @has_made_room()
+  claim result.is_rejected_or_balanced(@layout, @stream)
+  claim every group in @closed {
+    group.end <= @position + 1 and group.lists_those_inside(@discrepancies)
   }
 
+  claim only_added_at(@position, old @discrepancies, @discrepancies)
+
+  spec depth = @open.size - 1
   spec innermost = @open[depth]
-  prove @open.size == depth + 1 and innermost.fits(@layout, depth, @stream, @position)
+  prove innermost.fits(@layout, depth, @stream, @position)
   totals = @check_trailer(trailer)
   group = @close_group(totals, end: @position + 1)
   prove if group.is_accepted() { innermost.has_header and innermost.start < @position }
@@ -267,21 +340,19 @@ fn Tracker.push_trailer(edit self, trailer: Trailer) -> List<Group> {
     is_balanced(@stream, group.start, group.end, @layout.levels[depth])
   }
 
-  closed.push(group)
-  closed
+  group
 }
 
 // Checks the trailer of the innermost open group, and returns the totals that it should state.
 fn Tracker.check_trailer(edit self, trailer: Trailer) -> List<Figure> {
   proved require @open.size > 0 and @is_past_closed()
 
-  spec level = (old @layout).levels[old @open.size - 1]
   spec innermost = (old @open)[old @open.size - 1]
-  claim @is_past_closed()
+  claim @is_past_closed() and are_totals(result, @innermost_level(), @innermost_records())
   claim only_added_at(@position, old @discrepancies, @discrepancies)
   claim if innermost.has_header and innermost.start < @position {
     (@discrepancies.size == old @discrepancies.size)
-      == is_right_trailer(level, @stream[innermost.start..@position], trailer)
+      == is_right_trailer(@innermost_level(), @innermost_records(), trailer)
   }
 
   @check_repeated_sequence(trailer.sequence)
@@ -299,6 +370,8 @@ fn Tracker.check_trailer(edit self, trailer: Trailer) -> List<Figure> {
 
 // Checks the number of a group that's about to open against those of its earlier siblings.
 fn Tracker.check_order(edit self, sequence: Int) {
+  claim only_added_at(@position, old @discrepancies, @discrepancies)
+
   depth = @open.size
   edit run = if depth == 0 { @outermost } else { @open[depth - 1].children }
   previous = run.previous
@@ -344,9 +417,28 @@ fn Tracker.cut_off(edit self, depth: Size) -> List<Group> {
   closed
 }
 
+// Opens groups for the headers that never came, until this many are open.
+fn Tracker.open_up_to(edit self, count: Size) {
+  proved require @open.size <= count <= @layout.levels.size and @is_past_closed()
+  proved require @position < @stream.size and every depth in 0..count {
+    not is_header_of(@stream[@position], @layout.levels[depth].name)
+  }
+
+  claim @open.size == count and @is_past_closed()
+  claim only_added_at(@position, old @discrepancies, @discrepancies)
+
+  while @open.size < count {
+    invariant only_added_at(old @position, old @discrepancies, @discrepancies)
+
+    @open_without_header()
+  }
+}
+
 // Stands in for a lost header, so that the records after it are charged to a group of their own.
 fn Tracker.open_without_header(edit self) {
   proved require @open.size < @layout.levels.size and @is_past_closed()
+  proved require @position < @stream.size
+  proved require not is_header_of(@stream[@position], @layout.levels[@open.size].name)
 
   claim @is_past_closed()
 
@@ -366,7 +458,11 @@ fn Tracker.new_group(self, has_header: Bool, sequence: Int?) -> OpenGroup {
 }
 
 fn Tracker.close_group(edit self, take totals: List<Figure>, end: Size) -> Group {
-  proved require end >= @position and @is_past_closed()
+  proved require @open.size > 0 and @is_past_closed()
+  proved require are_totals(totals, @innermost_level(), @innermost_records())
+  proved require end == @position
+    or (end == @position + 1 <= @stream.size
+      and is_trailer_of(@stream[@position], @innermost_level().name))
 
   claim result.lists_those_inside(@discrepancies)
 
@@ -388,16 +484,7 @@ fn Tracker.close_group(edit self, take totals: List<Figure>, end: Size) -> Group
 fn Tracker.totals(self) -> List<Figure> {
   require @open.size > 0
 
-  spec level = @layout.levels[@open.size - 1]
-  spec innermost = @open[@open.size - 1]
-  claim result.size == level.controls.size
-  claim every index, control in level.controls {
-    result[index].name == control.name
-      and if innermost.has_header {
-        result[index].value.value()
-          == correct_total(@stream[innermost.start..@position], control.measure)
-      }
-  }
+  claim are_totals(result, @innermost_level(), @innermost_records())
 
   depth = @open.size - 1
   group = @open[depth]
