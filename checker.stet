@@ -75,6 +75,15 @@ pub fn Checker.finish(take self) -> Report {
     group.describes((old self).layout(), (old self).stream())
   }
 
+  claim every at in 0..(old self).stream().size {
+    tracker.is_accounted_for(
+      (old self).stream(),
+      at,
+      (old self).groups() + result.groups,
+      result.discrepancies,
+    )
+  }
+
   claim is_reported_everywhere((old self).groups() + result.groups, result.discrepancies)
   claim (old self).discrepancies().is_prefix_of(result.discrepancies)
 

@@ -48,6 +48,9 @@ pub fn check<Record>(
 
   claim every group in result.groups { group.describes(layout, records.map(classify)) }
   claim checker.is_reported_everywhere(result.groups, result.discrepancies)
+  claim every at in 0..records.size {
+    tracker.is_accounted_for(records.map(classify), at, result.groups, result.discrepancies)
+  }
 
   var stream = Checker(layout), groups = List<Group>()
   for at, record in records {

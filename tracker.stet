@@ -84,6 +84,18 @@ pub spec fn are_reported_outward(groups: [Group]) -> Bool {
   }
 }
 
+// For claims: whether the record at this position is filler, in a group, or named by a discrepancy.
+pub spec fn is_accounted_for(
+  stream: [Kind],
+  at: Int,
+  groups: [Group],
+  discrepancies: [Discrepancy],
+) -> Bool {
+  stream.get(at) is some(:filler)
+    or groups.any(group => group.start <= at < group.end)
+    or discrepancies.any(found => found.position == at)
+}
+
 // Returns what the records add up to for one of the level's controls.
 pub fn Group.total(self, control_name: Str) -> Amount? {
   @totals.first_where(total => total.name == control_name)?.value
@@ -151,6 +163,10 @@ pub type Tracker {
     every at in group.start..@position {
       group.may_have(@layout.levels[depth].name, at, @stream[at])
     }
+  }
+  claim every at in 0..@position {
+    is_accounted_for(@stream, at, @closed, @discrepancies)
+      or (@open.size > 0 and @open[0].start <= at)
   }
 
 // Whether an open group of this level may have that record at that position, and stay open.
@@ -245,6 +261,7 @@ pub fn Tracker.finish(edit self) -> List<Group> {
   claim @is_past_closed() and @closed == old @closed + result
   claim every group in result { not group.is_accepted() }
   claim only_added_at(old @position, old @discrepancies, @discrepancies)
+  claim every at in 0..@position { is_accounted_for(@stream, at, @closed, @discrepancies) }
 
   closed = @cut_off(0)
   if @tally.records == 0 { @report(:empty) }
@@ -266,6 +283,7 @@ fn Tracker.push_header(edit self, header: Header) -> List<Group> {
   claim every group in result { not group.is_accepted() }
   claim only_added_at(@position, old @discrepancies, @discrepancies)
   claim @has_made_room()
+  claim @open.size > 0 or is_accounted_for(@stream, @position, @closed, @discrepancies)
 
   depth = @find_depth(header.level) else return []
   closed = @cut_off(depth)
@@ -281,7 +299,7 @@ fn Tracker.open_with_header(edit self, header: Header) {
     and @layout.levels[@open.size].name == header.level
   proved require @is_past_closed()
 
-  claim @is_past_closed() and @has_made_room()
+  claim @open.size == old @open.size + 1 and @is_past_closed() and @has_made_room()
   claim only_added_at(@position, old @discrepancies, @discrepancies)
 
   // The order matters: a break in the run is the parent's, and a lack of a number is the group's.
@@ -303,7 +321,7 @@ fn Tracker.push_trailer(edit self, trailer: Trailer) -> List<Group> {
   }
 
   claim only_added_at(@position, old @discrepancies, @discrepancies)
-  claim @has_made_room()
+  claim @has_made_room() and is_accounted_for(@stream, @position, @closed, @discrepancies)
 
   depth = @find_depth(trailer.level) else return []
   var closed = @cut_off(depth + 1)
@@ -319,7 +337,7 @@ fn Tracker.close_with_trailer(edit self, trailer: Trailer) -> Group {
   proved require @is_past_closed()
 
   claim @closed == old @closed + [result] and @has_made_room()
-  claim result.is_rejected_or_balanced(@layout, @stream)
+  claim result.is_rejected_or_balanced(@layout, @stream) and result.start <= @position < result.end
   claim every group in @closed {
     group.end <= @position + 1 and group.lists_those_inside(@discrepancies)
   }
