@@ -3,6 +3,7 @@
 import ./discrepancy { Discrepancy }
 import ./kind { Kind, Trailer }
 import ./layout { Layout }
+import ./soundness { is_sound_stream }
 import ./tracker { Group, Tracker }
 
 pub data Report {
@@ -35,7 +36,7 @@ pub spec fn is_reported_everywhere(groups: [Group], discrepancies: [Discrepancy]
 
 // Checks a stream a record at a time. It keeps the discrepancies, but no records or closed groups.
 pub type Checker { tracker: Tracker }
-  claim @tracker.stream.size == @tracker.position and @tracker.is_past_closed()
+  claim @tracker.is_between_records()
 
 // For claims: the layout, the records that have been pushed, and the groups that were returned.
 pub spec fn Checker.layout(self) -> Layout { @tracker.layout }
@@ -54,6 +55,7 @@ pub fn Checker.push(edit self, kind: Kind) -> List<Group> {
   claim @stream() == (old self).stream() + [kind] and identical(@layout(), (old self).layout())
   claim every group in result { group.is_rejected_or_balanced(@layout(), @stream()) }
   claim @groups() == (old self).groups() + result
+  claim tracker.accepts_just_the_sound(@layout(), @stream(), @groups())
   claim (old self).discrepancies().is_prefix_of(@discrepancies())
 
   @tracker.push(kind)
@@ -84,6 +86,12 @@ pub fn Checker.finish(take self) -> Report {
     )
   }
 
+  claim tracker.accepts_just_the_sound(
+    (old self).layout(),
+    (old self).stream(),
+    (old self).groups() + result.groups,
+  )
+  claim result.is_clean() == is_sound_stream((old self).layout(), (old self).stream())
   claim is_reported_everywhere((old self).groups() + result.groups, result.discrepancies)
   claim (old self).discrepancies().is_prefix_of(result.discrepancies)
 

@@ -3,13 +3,21 @@
 // A header always starts a new group, whatever state earlier damage has left, and that group is
 // judged only by what's found from there on. That's what keeps siblings apart.
 
+part proofs/tracker
+
 import ./amount { Amount }
 import ./discrepancy { Discrepancy, OutOfSequence, Owner, Problem, SequenceMismatch }
 import ./figures
 import ./kind { Figure, Header, Kind, Trailer }
 import ./layout { Layout, Level }
-import ./meaning { are_totals, is_balanced, is_header_of, is_right_trailer, is_trailer_of }
+import ./meaning {
+  are_totals, is_balanced, is_header_of, is_in_sequence, is_right_trailer, is_trailer_of,
+}
 import ./sequence { Run }
+import ./soundness {
+  are_all_in_place, begins_soundly, has_known_amounts, is_in_place, is_sound_group, is_sound_stream,
+  may_come_next, number_of, numbers_of, opens, still_open,
+}
 import ./tally { Tally }
 
 // A group that has closed. Its records are those at the positions start..end of the stream.
@@ -53,6 +61,39 @@ pub spec fn Group.describes(self, layout: Layout, stream: [Kind]) -> Bool {
 
   @sequence == number and any level in layout.levels {
     level.name == @level and are_totals(@totals, level, stream[@start..@end - Int(has_trailer)])
+  }
+}
+
+// For claims: whether the accepted groups are the stream's sound ones, no more and no fewer.
+pub spec fn accepts_just_the_sound(layout: Layout, stream: [Kind], groups: [Group]) -> Bool {
+  every depth in 0..layout.levels.size {
+    every end in 1..=stream.size {
+      every start in 0..end {
+        is_accepted_if_sound(layout, stream, groups, depth, start, end)
+      }
+    }
+  }
+}
+
+pub spec fn is_accepted_if_sound(
+  layout: Layout,
+  stream: [Kind],
+  groups: [Group],
+  depth: Int,
+  start: Int,
+  end: Int,
+) -> Bool {
+  opaque
+
+  0 <= start <= end <= stream.size
+    and layout.levels.get(depth) is some(level)
+    and has_accepted(groups, level.name, start, end)
+      == is_sound_group(layout, depth, stream[start..end])
+}
+
+pub spec fn has_accepted(groups: [Group], level: Text, start: Int, end: Int) -> Bool {
+  any group in groups {
+    group.is_accepted() and group.level == level and group.start == start and group.end == end
   }
 }
 
@@ -174,24 +215,10 @@ spec fn OpenGroup.may_have(self, level: Text, at: Int, kind: Kind) -> Bool {
   not is_trailer_of(kind, level) and if is_header_of(kind, level) { at == @start }
 }
 
-// Whether each open group may have the record that's being read.
-spec fn Tracker.has_made_room(self) -> Bool {
-  @position < @stream.size and every depth, group in @open {
-    group.may_have(@layout.levels[depth].name, @position, @stream[@position])
-  }
-}
-
 proof fn Group.describes_longer(self, layout: Layout, stream: [Kind], next: Kind) {
   require @describes(layout, stream)
 
   claim @describes(layout, stream + [next])
-}
-
-// Whether the record at `position` is in none of the closed groups, and none lacks a discrepancy.
-pub spec fn Tracker.is_past_closed(self) -> Bool {
-  every group in @closed {
-    group.end <= @position and group.lists_those_inside(@discrepancies)
-  }
 }
 
 spec fn Tracker.innermost_level(self) -> Level { @layout.levels[max(@open.size - 1, 0)] }
@@ -217,54 +244,119 @@ pub spec fn only_added_at(position: Int, before: [Discrepancy], after: [Discrepa
     and every index in before.size..after.size { after[index].position == position }
 }
 
-pub fn Tracker.new(take layout: Layout) -> Tracker { Tracker { tally: Tally(layout), layout } }
+pub fn Tracker.new(take layout: Layout) -> Tracker {
+  claim result.is_between_records() and identical(result.layout, old layout)
+  claim result.stream.size == 0 and result.closed.size == 0
+
+  Tracker { tally: Tally(layout), layout }
+}
 
 // Returns the groups that the record closes.
 pub fn Tracker.push(edit self, kind: Kind) -> List<Group> {
-  proved require @stream.size == @position and @is_past_closed()
+  proved require @is_between_records()
 
-  claim @is_past_closed() and @closed == old @closed + result
-  claim @stream == old @stream + [kind] and @stream.size == @position
-  claim identical(@layout, old @layout)
+  claim @is_between_records() and @closed == old @closed + result
+  claim @stream == old @stream + [kind] and identical(@layout, old @layout)
   claim every group in result { group.is_rejected_or_balanced(@layout, @stream) }
   claim only_added_at(old @position, old @discrepancies, @discrepancies)
+
+  @receive(kind)
+  spec before = self
+  prove before.innermost_records() == (old self).innermost_records()
+  closed = match kind {
+    :header(header) => @push_header(header)
+    :trailer(trailer) => @push_trailer(trailer)
+    :detail(_) | :filler | :unreadable(_) => {
+      @push_other(kind)
+      []
+    }
+  }
+
+  @check_amounts(kind)
+  prove @has_placed(before, kind, closed)
+  @count(kind)
+  prove @has_placed(old self, kind, closed)
+  proof step_is_right(old self, kind, self, closed)
+  closed
+}
+
+// This only adds to what the claims know.
+fn Tracker.receive(edit self, kind: Kind) {
+  proved require @stream.size == @position and @is_caught_up()
+
+  claim @stream == old @stream + [kind] and @is_starting_on(kind)
 
   prove every group in @closed { group.describes(@layout, @stream + [kind]) } by {
     group.describes_longer(@layout, @stream, kind)
   }
 
-  @stream = proof_only(@stream + [kind])
-  var closed = List<Group>()
-  match kind {
-    :header(header) => closed = @push_header(header)
-    :trailer(trailer) => closed = @push_trailer(trailer)
-    :detail(_) => while @open.is_empty() or not @layout.holds_details(@open.size - 1) {
-      @open_without_header()
+  proof numbers_stay(@outermost, @layout.levels[0], @stream, 0, @position, kind)
+  prove every depth, group in @open {
+    if depth + 1 < @layout.levels.size {
+      has_numbers(
+        group.children,
+        @layout.levels[depth + 1],
+        @stream + [kind],
+        group.start,
+        @position,
+      )
     }
-    :unreadable(reason) => @report(:unreadable(reason))
-    :filler => {}
+  } by {
+    numbers_stay(group.children, @layout.levels[depth + 1], @stream, group.start, @position, kind)
   }
 
-  for amount in kind.amounts() {
+  @stream = proof_only(@stream + [kind])
+}
+
+fn Tracker.check_amounts(edit self, kind: Kind) {
+  proved require @is_ready_to_count() and @stream[@position] == kind
+  proved require kind is :trailer(_) or @has_closed_by(@position)
+
+  claim @is_ready_to_count() and only_added_at(@position, old @discrepancies, @discrepancies)
+  claim (@discrepancies.size == old @discrepancies.size) == has_known_amounts(@layout, kind)
+
+  amounts = kind.amounts()
+  for at, amount in amounts {
+    invariant only_added_at(@position, old @discrepancies, @discrepancies)
+    invariant (@discrepancies.size == old @discrepancies.size)
+      == every earlier in amounts[..at] { @layout.amount_names.has(earlier.name) }
+
     if not @layout.amount_names.has(amount.name) { @report(:unknown_amount(amount.name)) }
   }
+}
+
+fn Tracker.count(edit self, kind: Kind) {
+  proved require @is_ready_to_count() and @stream[@position] == kind
+
+  claim @position == old @position + 1 and @is_caught_up()
 
   @tally.add(@layout, kind)
   @position += 1
-  closed
 }
 
 // Returns the groups that were still open.
 pub fn Tracker.finish(edit self) -> List<Group> {
-  proved require @is_past_closed()
+  proved require @is_between_records()
 
-  claim @is_past_closed() and @closed == old @closed + result
+  claim @is_caught_up() and @closed == old @closed + result
+  claim accepts_just_the_sound(@layout, @stream, @closed)
+  claim @discrepancies.is_empty() == is_sound_stream(@layout, @stream)
   claim every group in result { not group.is_accepted() }
   claim only_added_at(old @position, old @discrepancies, @discrepancies)
   claim every at in 0..@position { is_accounted_for(@stream, at, @closed, @discrepancies) }
 
   closed = @cut_off(0)
   if @tally.records == 0 { @report(:empty) }
+  prove every depth in 0..@layout.levels.size {
+    every end in 1..=@stream.size {
+      every start in 0..end {
+        is_accepted_if_sound(@layout, @stream, @closed, depth, start, end)
+      }
+    }
+  } by {
+    prove is_accepted_if_sound(@layout, @stream, old @closed, depth, start, end)
+  }
+
   closed
 }
 
@@ -276,14 +368,16 @@ pub fn Tracker.due_trailer(self) -> Trailer? {
 }
 
 fn Tracker.push_header(edit self, header: Header) -> List<Group> {
-  proved require @stream.size == @position + 1 and @stream[@position] == :header(header)
-  proved require @is_past_closed()
+  proved require @is_starting_on(:header(header))
 
-  claim @is_past_closed() and @closed == old @closed + result
+  claim @is_ready_to_count() and @has_closed_by(@position) and @closed == old @closed + result
   claim every group in result { not group.is_accepted() }
   claim only_added_at(@position, old @discrepancies, @discrepancies)
-  claim @has_made_room()
-  claim @open.size > 0 or is_accounted_for(@stream, @position, @closed, @discrepancies)
+  claim if has_known_amounts(@layout, :header(header)) {
+    @has_placed(old self, :header(header), result)
+  }
+
+  claim every depth, group in @open { group.start == @position or @shares(old self, depth) }
 
   depth = @find_depth(header.level) else return []
   closed = @cut_off(depth)
@@ -294,13 +388,18 @@ fn Tracker.push_header(edit self, header: Header) -> List<Group> {
 
 // Opens the next level in, which is this header's.
 fn Tracker.open_with_header(edit self, header: Header) {
-  proved require @stream.size == @position + 1 and @stream[@position] == :header(header)
-  proved require @open.size < @layout.levels.size
-    and @layout.levels[@open.size].name == header.level
-  proved require @is_past_closed()
+  proved require @is_reading(:header(header)) and @open.size < @layout.levels.size
+  proved require @layout.levels[@open.size].name == header.level
 
-  claim @open.size == old @open.size + 1 and @is_past_closed() and @has_made_room()
+  spec depth = old @open.size
+  spec is_numbered =
+    header.sequence is not none or (old @layout).levels[depth].numbering is :unchecked
+  claim @open.size == depth + 1 and @keeps_groups_of(old self)
+  claim @is_ready_to_count() and @has_closed_by(@position)
   claim only_added_at(@position, old @discrepancies, @discrepancies)
+  claim @has_clean(depth, @position) == is_numbered
+  claim (@discrepancies.size == old @discrepancies.size)
+    == (is_numbered and if header.sequence is some(number) { (old self).expects(number) })
 
   // The order matters: a break in the run is the parent's, and a lack of a number is the group's.
   if header.sequence is some(sequence) { @check_order(sequence) }
@@ -310,18 +409,44 @@ fn Tracker.open_with_header(edit self, header: Header) {
   }
 }
 
-fn Tracker.push_trailer(edit self, trailer: Trailer) -> List<Group> {
-  proved require @stream.size == @position + 1 and @stream[@position] == :trailer(trailer)
-  proved require @is_past_closed()
+fn Tracker.push_other(edit self, kind: Kind) {
+  proved require @is_starting_on(kind) and kind is not (:header(_) | :trailer(_))
 
-  claim @closed == old @closed + result
-  claim every group in result { group.is_rejected_or_balanced(@layout, @stream) }
-  claim every group in @closed {
-    group.end <= @position + 1 and group.lists_those_inside(@discrepancies)
-  }
-
+  claim @is_ready_to_count() and @has_closed_by(@position) and @keeps_groups_of(old self)
   claim only_added_at(@position, old @discrepancies, @discrepancies)
-  claim @has_made_room() and is_accounted_for(@stream, @position, @closed, @discrepancies)
+  claim if has_known_amounts(@layout, kind) { @has_placed(old self, kind, []) }
+
+  if kind is :unreadable(reason) { @report(:unreadable(reason)) }
+  if kind is :detail(_) { @open_for_detail() }
+}
+
+// Opens groups for the headers that never came, until one may hold details.
+fn Tracker.open_for_detail(edit self) {
+  proved require @stream.get(@position) is some(:detail(_)) and @is_caught_up()
+
+  spec is_held = old @open.size > 0 and (old @layout).holds_details(old @open.size - 1)
+  claim @open.size >= max(old @open.size, 1) and (@open.size == old @open.size) == is_held
+  claim @is_caught_up() and @keeps_groups_of(old self)
+  claim @discrepancies.size - old @discrepancies.size == @open.size - old @open.size
+  claim only_added_at(@position, old @discrepancies, @discrepancies)
+
+  while @open.is_empty() or not @layout.holds_details(@open.size - 1) {
+    invariant @is_caught_up() and @keeps_groups_of(old self)
+    invariant only_added_at(@position, old @discrepancies, @discrepancies)
+    invariant @open.size >= old @open.size and if is_held { @open.size == old @open.size }
+    invariant @discrepancies.size - old @discrepancies.size == @open.size - old @open.size
+
+    @open_without_header()
+  }
+}
+
+fn Tracker.push_trailer(edit self, trailer: Trailer) -> List<Group> {
+  proved require @is_starting_on(:trailer(trailer))
+
+  claim @is_ready_to_count() and @closed == old @closed + result
+  claim every group in result { group.is_rejected_or_balanced(@layout, @stream) }
+  claim only_added_at(@position, old @discrepancies, @discrepancies)
+  claim @has_placed(old self, :trailer(trailer), result)
 
   depth = @find_depth(trailer.level) else return []
   var closed = @cut_off(depth + 1)
@@ -332,20 +457,23 @@ fn Tracker.push_trailer(edit self, trailer: Trailer) -> List<Group> {
 
 // Closes the innermost open group, whose trailer this is.
 fn Tracker.close_with_trailer(edit self, trailer: Trailer) -> Group {
-  proved require @stream.size == @position + 1 and @stream[@position] == :trailer(trailer)
+  proved require @is_reading(:trailer(trailer))
   proved require @open.size > 0 and @innermost_level().name == trailer.level
-  proved require @is_past_closed()
 
-  claim @closed == old @closed + [result] and @has_made_room()
-  claim result.is_rejected_or_balanced(@layout, @stream) and result.start <= @position < result.end
-  claim every group in @closed {
-    group.end <= @position + 1 and group.lists_those_inside(@discrepancies)
+  spec depth = old @open.size - 1
+  spec innermost = (old @open)[depth]
+  claim @open.size == depth and @keeps_groups_of(old self)
+  claim @is_ready_to_count() and @closed == old @closed + [result]
+  claim result.level == trailer.level
+    and result.start == innermost.start
+    and result.end == @position + 1
+  claim result.is_accepted() == (innermost.first_discrepancy == @discrepancies.size)
+  claim result.is_rejected_or_balanced(@layout, @stream)
+  claim only_added_at(@position, old @discrepancies, @discrepancies)
+  claim if innermost.has_header {
+    (@discrepancies.size == old @discrepancies.size) == (old self).admits(:trailer(trailer))
   }
 
-  claim only_added_at(@position, old @discrepancies, @discrepancies)
-
-  spec depth = @open.size - 1
-  spec innermost = @open[depth]
   prove innermost.fits(@layout, depth, @stream, @position)
   totals = @check_trailer(trailer)
   group = @close_group(totals, end: @position + 1)
@@ -363,10 +491,10 @@ fn Tracker.close_with_trailer(edit self, trailer: Trailer) -> Group {
 
 // Checks the trailer of the innermost open group, and returns the totals that it should state.
 fn Tracker.check_trailer(edit self, trailer: Trailer) -> List<Figure> {
-  proved require @open.size > 0 and @is_past_closed()
+  proved require @open.size > 0 and @is_caught_up()
 
   spec innermost = (old @open)[old @open.size - 1]
-  claim @is_past_closed() and are_totals(result, @innermost_level(), @innermost_records())
+  claim @is_caught_up() and are_totals(result, @innermost_level(), @innermost_records())
   claim only_added_at(@position, old @discrepancies, @discrepancies)
   claim if innermost.has_header and innermost.start < @position {
     (@discrepancies.size == old @discrepancies.size)
@@ -388,7 +516,15 @@ fn Tracker.check_trailer(edit self, trailer: Trailer) -> List<Figure> {
 
 // Checks the number of a group that's about to open against those of its earlier siblings.
 fn Tracker.check_order(edit self, sequence: Int) {
+  proved require @stream.size == @position + 1
+    and @is_caught_up()
+    and @open.size < @layout.levels.size
+  proved require number_of(@stream[@position], @layout.levels[@open.size].name) == [sequence]
+
+  claim @open.size == old @open.size and @keeps_groups_of(old self)
+  claim @has_closed_by(@position) and @knows_numbers(@position + 1)
   claim only_added_at(@position, old @discrepancies, @discrepancies)
+  claim (@discrepancies.size == old @discrepancies.size) == (old self).expects(sequence)
 
   depth = @open.size
   edit run = if depth == 0 { @outermost } else { @open[depth - 1].children }
@@ -417,16 +553,21 @@ fn Tracker.find_depth(edit self, level: Str) -> Size? {
 
 // Closes the groups at this depth and further in, whose trailers never came.
 fn Tracker.cut_off(edit self, depth: Size) -> List<Group> {
-  proved require @is_past_closed()
+  proved require @is_caught_up()
 
-  claim @is_past_closed() and @closed == old @closed + result
-  claim @open.size == min(old @open.size, depth)
+  claim @is_caught_up() and @closed == old @closed + result
+  claim @open.size == min(old @open.size, depth) and @keeps_groups_of(old self)
+  claim result.size == old @open.size - @open.size == @discrepancies.size - old @discrepancies.size
   claim every group in result { not group.is_accepted() }
   claim only_added_at(@position, old @discrepancies, @discrepancies)
 
   var closed = List<Group>()
   while @open.size > depth {
-    invariant @is_past_closed() and @closed == old @closed + closed
+    invariant @is_caught_up() and @closed == old @closed + closed
+    invariant @open.size <= old @open.size and @keeps_groups_of(old self)
+    invariant closed.size
+      == old @open.size - @open.size
+      == @discrepancies.size - old @discrepancies.size
 
     @report(:missing_trailer)
     closed.push(@close_group(@totals(), end: @position))
@@ -437,15 +578,18 @@ fn Tracker.cut_off(edit self, depth: Size) -> List<Group> {
 
 // Opens groups for the headers that never came, until this many are open.
 fn Tracker.open_up_to(edit self, count: Size) {
-  proved require @open.size <= count <= @layout.levels.size and @is_past_closed()
+  proved require @open.size <= count <= @layout.levels.size and @is_caught_up()
   proved require @position < @stream.size and every depth in 0..count {
     not is_header_of(@stream[@position], @layout.levels[depth].name)
   }
 
-  claim @open.size == count and @is_past_closed()
+  claim @open.size == count and @is_caught_up() and @keeps_groups_of(old self)
+  claim @discrepancies.size - old @discrepancies.size == count - old @open.size
   claim only_added_at(@position, old @discrepancies, @discrepancies)
 
   while @open.size < count {
+    invariant @open.size >= old @open.size and @keeps_groups_of(old self)
+    invariant @discrepancies.size - old @discrepancies.size == @open.size - old @open.size
     invariant only_added_at(old @position, old @discrepancies, @discrepancies)
 
     @open_without_header()
@@ -454,11 +598,11 @@ fn Tracker.open_up_to(edit self, count: Size) {
 
 // Stands in for a lost header, so that the records after it are charged to a group of their own.
 fn Tracker.open_without_header(edit self) {
-  proved require @open.size < @layout.levels.size and @is_past_closed()
+  proved require @open.size < @layout.levels.size and @is_caught_up()
   proved require @position < @stream.size
   proved require not is_header_of(@stream[@position], @layout.levels[@open.size].name)
 
-  claim @is_past_closed()
+  claim @is_caught_up()
 
   owner = Owner { level: @layout.levels[@open.size].name, start: @position }
   @open.push(@new_group(has_header: false, sequence: none))
@@ -476,7 +620,7 @@ fn Tracker.new_group(self, has_header: Bool, sequence: Int?) -> OpenGroup {
 }
 
 fn Tracker.close_group(edit self, take totals: List<Figure>, end: Size) -> Group {
-  proved require @open.size > 0 and @is_past_closed()
+  proved require @open.size > 0 and @is_caught_up()
   proved require are_totals(totals, @innermost_level(), @innermost_records())
   proved require end == @position
     or (end == @position + 1 <= @stream.size
