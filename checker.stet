@@ -3,8 +3,7 @@
 import ./discrepancy { Discrepancy }
 import ./kind { Kind, Trailer }
 import ./layout { Layout }
-import ./soundness { is_sound_stream }
-import ./tracker { Group, Tracker }
+import ./tracker { Group, Tracker, accepts_just_the_sound, is_right_report }
 
 pub data Report {
   // In the order that they closed, so each comes after those inside it.
@@ -16,22 +15,19 @@ pub data Report {
 pub fn Report.is_clean(self) -> Bool { @discrepancies.is_empty() }
 
 pub fn Report.accepted(self, level: Str) -> List<Group> {
-  claim every group in result {
-    group.level == level and group.is_accepted() and @groups.has(group)
+  claim every group: Group {
+    result.has(group) == (@groups.has(group) and group.level == level and group.is_accepted())
   }
 
   @groups.filter(group => group.level == level and group.is_accepted())
 }
 
 pub fn Report.rejected(self, level: Str) -> List<Group> {
-  @groups.filter(group => group.level == level and not group.is_accepted())
-}
-
-// For claims: whether damage is reported to each group around it, and to the stream.
-pub spec fn is_reported_everywhere(groups: [Group], discrepancies: [Discrepancy]) -> Bool {
-  tracker.are_reported_outward(groups) and every group in groups {
-    group.lists_those_inside(discrepancies) and group.is_reported_in(discrepancies)
+  claim every group: Group {
+    result.has(group) == (@groups.has(group) and group.level == level and not group.is_accepted())
   }
+
+  @groups.filter(group => group.level == level and not group.is_accepted())
 }
 
 // Checks a stream a record at a time. It keeps the discrepancies, but no records or closed groups.
@@ -55,7 +51,7 @@ pub fn Checker.push(edit self, kind: Kind) -> List<Group> {
   claim @stream() == (old self).stream() + [kind] and identical(@layout(), (old self).layout())
   claim every group in result { group.is_rejected_or_balanced(@layout(), @stream()) }
   claim @groups() == (old self).groups() + result
-  claim tracker.accepts_just_the_sound(@layout(), @stream(), @groups())
+  claim accepts_just_the_sound(@layout(), @stream(), @groups())
   claim (old self).discrepancies().is_prefix_of(@discrepancies())
 
   @tracker.push(kind)
@@ -73,26 +69,12 @@ pub fn Checker.due_trailer(self) -> Trailer? { @tracker.due_trailer() }
 // Ends the stream. The report has every discrepancy, but only the groups that were still open.
 pub fn Checker.finish(take self) -> Report {
   claim every group in result.groups { not group.is_accepted() }
-  claim every group in (old self).groups() + result.groups {
-    group.describes((old self).layout(), (old self).stream())
-  }
-
-  claim every at in 0..(old self).stream().size {
-    tracker.is_accounted_for(
-      (old self).stream(),
-      at,
-      (old self).groups() + result.groups,
-      result.discrepancies,
-    )
-  }
-
-  claim tracker.accepts_just_the_sound(
+  claim is_right_report(
     (old self).layout(),
     (old self).stream(),
     (old self).groups() + result.groups,
+    result.discrepancies,
   )
-  claim result.is_clean() == is_sound_stream((old self).layout(), (old self).stream())
-  claim is_reported_everywhere((old self).groups() + result.groups, result.discrepancies)
   claim (old self).discrepancies().is_prefix_of(result.discrepancies)
 
   var tracker = take @tracker

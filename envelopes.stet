@@ -9,7 +9,6 @@ import ./discrepancy
 import ./kind
 import ./layout
 import ./sequence
-import ./soundness
 import ./tracker
 import ./writer
 
@@ -47,13 +46,7 @@ pub fn check<Record>(
     group.is_rejected_or_balanced(layout, records.map(classify))
   }
 
-  claim every group in result.groups { group.describes(layout, records.map(classify)) }
-  claim tracker.accepts_just_the_sound(layout, records.map(classify), result.groups)
-  claim result.is_clean() == soundness.is_sound_stream(layout, records.map(classify))
-  claim checker.is_reported_everywhere(result.groups, result.discrepancies)
-  claim every at in 0..records.size {
-    tracker.is_accounted_for(records.map(classify), at, result.groups, result.discrepancies)
-  }
+  claim tracker.is_right_report(layout, records.map(classify), result.groups, result.discrepancies)
 
   var stream = Checker(layout), groups = List<Group>()
   for at, record in records {

@@ -3,7 +3,7 @@
 // A header always starts a new group, whatever state earlier damage has left, and that group is
 // judged only by what's found from there on. That's what keeps siblings apart.
 
-part proofs/tracker
+part promises, proofs/tracker
 
 import ./amount { Amount }
 import ./discrepancy { Discrepancy, OutOfSequence, Owner, Problem, SequenceMismatch }
@@ -38,104 +38,6 @@ pub type Group {
 pub Group is Equal
 
 pub fn Group.is_accepted(self) -> Bool { @discrepancies.is_empty() }
-
-// For claims: whether a group is either rejected, or balanced in this stream.
-pub spec fn Group.is_rejected_or_balanced(self, layout: Layout, stream: [Kind]) -> Bool {
-  not @is_accepted() or any level in layout.levels {
-    level.name == @level and is_balanced(stream, @start, @end, level)
-  }
-}
-
-// For claims: whether a group has its header's number and its records' totals, whatever its
-// verdict.
-pub spec fn Group.describes(self, layout: Layout, stream: [Kind]) -> Bool {
-  opaque
-
-  if not (@start < stream.size and @start <= @end <= stream.size) { return false }
-  has_trailer = @start < @end and is_trailer_of(stream[@end - 1], @level)
-  number = if stream[@start] is :header(header) and header.level == @level {
-    header.sequence
-  } else {
-    none
-  }
-
-  @sequence == number and any level in layout.levels {
-    level.name == @level and are_totals(@totals, level, stream[@start..@end - Int(has_trailer)])
-  }
-}
-
-// For claims: whether the accepted groups are the stream's sound ones, no more and no fewer.
-pub spec fn accepts_just_the_sound(layout: Layout, stream: [Kind], groups: [Group]) -> Bool {
-  every depth in 0..layout.levels.size {
-    every end in 1..=stream.size {
-      every start in 0..end {
-        is_accepted_if_sound(layout, stream, groups, depth, start, end)
-      }
-    }
-  }
-}
-
-pub spec fn is_accepted_if_sound(
-  layout: Layout,
-  stream: [Kind],
-  groups: [Group],
-  depth: Int,
-  start: Int,
-  end: Int,
-) -> Bool {
-  opaque
-
-  0 <= start <= end <= stream.size
-    and layout.levels.get(depth) is some(level)
-    and has_accepted(groups, level.name, start, end)
-      == is_sound_group(layout, depth, stream[start..end])
-}
-
-pub spec fn has_accepted(groups: [Group], level: Text, start: Int, end: Int) -> Bool {
-  any group in groups {
-    group.is_accepted() and group.level == level and group.start == start and group.end == end
-  }
-}
-
-// For claims: whether a group lists each of these that's after its first record and up to its last,
-// at any depth.
-pub spec fn Group.lists_those_inside(self, discrepancies: [Discrepancy]) -> Bool {
-  every found in discrepancies {
-    if @start < found.position < @end { @discrepancies.has(found) }
-  }
-}
-
-// For claims: whether each of a group's discrepancies is among these.
-pub spec fn Group.is_reported_in(self, discrepancies: [Discrepancy]) -> Bool {
-  every found in @discrepancies { discrepancies.has(found) }
-}
-
-// For claims: whether each group is either before a later one, or inside it and reported to it.
-pub spec fn are_reported_outward(groups: [Group]) -> Bool {
-  opaque
-
-  every index, outer in groups {
-    every earlier in 0..index {
-      inner = groups[earlier]
-      inner.end <= outer.start
-        or (outer.start <= inner.start
-          and inner.end <= outer.end
-          and inner.is_reported_in(outer.discrepancies))
-    }
-  }
-}
-
-// For claims: whether the record at this position is filler, in a group, or named by a discrepancy.
-pub spec fn is_accounted_for(
-  stream: [Kind],
-  at: Int,
-  groups: [Group],
-  discrepancies: [Discrepancy],
-) -> Bool {
-  stream.get(at) is some(:filler)
-    or groups.any(group => group.start <= at < group.end)
-    or discrepancies.any(found => found.position == at)
-}
 
 // Returns what the records add up to for one of the level's controls.
 pub fn Group.total(self, control_name: Str) -> Amount? {
@@ -184,6 +86,7 @@ pub type Tracker {
       }
     }
   }
+  // Open groups are nested, and each has the discrepancies of those that closed inside it.
   claim every depth, inner in @open {
     every outer in 0..depth {
       @open[outer].start <= inner.start
@@ -191,9 +94,10 @@ pub type Tracker {
     }
   }
   claim every inner in @closed {
-    every outer in @open {
+    every depth, outer in @open {
       inner.end <= outer.start
-        or (outer.start <= inner.start
+        or (inner.level != @layout.levels[depth].name
+          and outer.start <= inner.start
           and inner.is_reported_in(@discrepancies[outer.first_discrepancy..]))
     }
   }
@@ -209,40 +113,6 @@ pub type Tracker {
     is_accounted_for(@stream, at, @closed, @discrepancies)
       or (@open.size > 0 and @open[0].start <= at)
   }
-
-// Whether an open group of this level may have that record at that position, and stay open.
-spec fn OpenGroup.may_have(self, level: Text, at: Int, kind: Kind) -> Bool {
-  not is_trailer_of(kind, level) and if is_header_of(kind, level) { at == @start }
-}
-
-proof fn Group.describes_longer(self, layout: Layout, stream: [Kind], next: Kind) {
-  require @describes(layout, stream)
-
-  claim @describes(layout, stream + [next])
-}
-
-spec fn Tracker.innermost_level(self) -> Level { @layout.levels[max(@open.size - 1, 0)] }
-
-// Those that the innermost open group has had so far, or the stream if none is open.
-spec fn Tracker.innermost_records(self) -> [Kind] {
-  @stream[(if @open.size == 0 { 0 } else { @open[@open.size - 1].start })..@position]
-}
-
-spec fn OpenGroup.fits(self, layout: Layout, depth: Int, stream: [Kind], position: Int) -> Bool {
-  @start <= position <= stream.size
-    and 0 <= depth < layout.levels.size
-    and @tally_before.added == stream[..@start]
-    and @tally_before.is_right(layout)
-    and @start < stream.size
-    and @has_header == is_header_of(stream[@start], layout.levels[depth].name)
-    and @sequence == if @has_header and stream[@start] is :header(it) { it.sequence } else { none }
-}
-
-// Whether all the earlier discrepancies are kept, and the new ones are at this position.
-pub spec fn only_added_at(position: Int, before: [Discrepancy], after: [Discrepancy]) -> Bool {
-  before.is_prefix_of(after)
-    and every index in before.size..after.size { after[index].position == position }
-}
 
 pub fn Tracker.new(take layout: Layout) -> Tracker {
   claim result.is_between_records() and identical(result.layout, old layout)
@@ -338,23 +208,21 @@ fn Tracker.count(edit self, kind: Kind) {
 pub fn Tracker.finish(edit self) -> List<Group> {
   proved require @is_between_records()
 
-  claim @is_caught_up() and @closed == old @closed + result
-  claim accepts_just_the_sound(@layout, @stream, @closed)
-  claim @discrepancies.is_empty() == is_sound_stream(@layout, @stream)
+  claim @closed == old @closed + result
+  claim is_right_report(@layout, @stream, @closed, @discrepancies)
   claim every group in result { not group.is_accepted() }
   claim only_added_at(old @position, old @discrepancies, @discrepancies)
-  claim every at in 0..@position { is_accounted_for(@stream, at, @closed, @discrepancies) }
 
   closed = @cut_off(0)
   if @tally.records == 0 { @report(:empty) }
   prove every depth in 0..@layout.levels.size {
     every end in 1..=@stream.size {
       every start in 0..end {
-        is_accepted_if_sound(@layout, @stream, @closed, depth, start, end)
+        is_judged_rightly(@layout, @stream, @closed, depth, start, end)
       }
     }
   } by {
-    prove is_accepted_if_sound(@layout, @stream, old @closed, depth, start, end)
+    prove is_judged_rightly(@layout, @stream, old @closed, depth, start, end)
   }
 
   closed
@@ -409,6 +277,7 @@ fn Tracker.open_with_header(edit self, header: Header) {
   }
 }
 
+// Takes a record that's neither a header nor a trailer.
 fn Tracker.push_other(edit self, kind: Kind) {
   proved require @is_starting_on(kind) and kind is not (:header(_) | :trailer(_))
 

@@ -1,9 +1,41 @@
-// Why the tracker accepts exactly the sound groups.
+// What the tracker knows as it reads, and why it accepts exactly the sound groups.
 //
 // Each step of `push` claims `has_placed`, which says in the tracker's terms what one record does.
 // The lemmas here go from that to the definitions in soundness.stet.
 
 part of tracker
+
+// Whether an open group of this level may have that record at that position, and stay open.
+spec fn OpenGroup.may_have(self, level: Text, at: Int, kind: Kind) -> Bool {
+  not is_trailer_of(kind, level) and if is_header_of(kind, level) { at == @start }
+}
+
+spec fn Tracker.innermost_level(self) -> Level { @layout.levels[max(@open.size - 1, 0)] }
+
+// Those that the innermost open group has had so far, or the stream if none is open.
+spec fn Tracker.innermost_records(self) -> [Kind] {
+  @stream[(if @open.size == 0 { 0 } else { @open[@open.size - 1].start })..@position]
+}
+
+spec fn OpenGroup.fits(self, layout: Layout, depth: Int, stream: [Kind], position: Int) -> Bool {
+  @start <= position <= stream.size
+    and 0 <= depth < layout.levels.size
+    and @tally_before.added == stream[..@start]
+    and @tally_before.is_right(layout)
+    and @start < stream.size
+    and @has_header == is_header_of(stream[@start], layout.levels[depth].name)
+    and @sequence == if @has_header and stream[@start] is :header(it) { it.sequence } else { none }
+}
+
+// Whether all the earlier discrepancies are kept, and the new ones are at this position.
+pub spec fn only_added_at(position: Int, before: [Discrepancy], after: [Discrepancy]) -> Bool {
+  before.is_prefix_of(after)
+    and every index in before.size..after.size { after[index].position == position }
+}
+
+pub spec fn Tracker.is_between_records(self) -> Bool {
+  @stream.size == @position and @is_caught_up() and @is_right()
+}
 
 // Whether nothing has been made of the record at `position` yet, except to close or open groups.
 pub spec fn Tracker.is_caught_up(self) -> Bool {
@@ -31,21 +63,6 @@ spec fn has_numbers(run: Run, level: Level, stream: [Kind], start: Int, end: Int
   0 <= start <= end <= stream.size
     and run.remembers(level.numbering)
     and run.numbers == numbers_of(stream[start..end], level.name)
-}
-
-proof fn numbers_stay(run: Run, level: Level, stream: [Kind], start: Int, end: Int, next: Kind) {
-  require has_numbers(run, level, stream, start, end)
-
-  claim has_numbers(run, level, stream + [next], start, end)
-}
-
-proof fn numbers_skip(run: Run, level: Level, stream: [Kind], start: Int, end: Int) {
-  about has_numbers(run, level, stream, start, end)
-
-  require has_numbers(run, level, stream, start, end)
-  require end < stream.size and number_of(stream[end], level.name).size == 0
-
-  claim has_numbers(run, level, stream, start, end + 1)
 }
 
 // Whether this record has just come, and no group has been opened for it.
@@ -88,6 +105,12 @@ spec fn Tracker.has_clean(self, depth: Int, start: Int) -> Bool {
     and @open[depth].first_discrepancy == @discrepancies.size
 }
 
+// Whether the next group further in may have this number.
+spec fn Tracker.expects(self, number: Int) -> Bool {
+  @layout.levels.get(@open.size) is some(level)
+    and is_in_sequence(level.numbering, numbers_of(@innermost_records(), level.name), number)
+}
+
 spec fn Tracker.admits(self, kind: Kind) -> Bool {
   may_come_next(@layout, @open.size - 1, @innermost_records(), kind)
 }
@@ -121,16 +144,6 @@ spec fn Tracker.has_placed(self, before: Tracker, kind: Kind, closed: [Group]) -
             and group.end == at + 1
         }
     }
-}
-
-// Whether the next group further in may have this number.
-spec fn Tracker.expects(self, number: Int) -> Bool {
-  @layout.levels.get(@open.size) is some(level)
-    and is_in_sequence(level.numbering, numbers_of(@innermost_records(), level.name), number)
-}
-
-pub spec fn Tracker.is_between_records(self) -> Bool {
-  @stream.size == @position and @is_caught_up() and @is_right()
 }
 
 // Whether every verdict so far is the one that soundness.stet gives, and so is each that's pending.
@@ -169,6 +182,27 @@ spec fn is_step(before: Tracker, kind: Kind, after: Tracker, closed: [Group]) ->
     and after.has_placed(before, kind, closed)
 }
 
+proof fn Group.describes_longer(self, layout: Layout, stream: [Kind], next: Kind) {
+  require @describes(layout, stream)
+
+  claim @describes(layout, stream + [next])
+}
+
+proof fn numbers_stay(run: Run, level: Level, stream: [Kind], start: Int, end: Int, next: Kind) {
+  require has_numbers(run, level, stream, start, end)
+
+  claim has_numbers(run, level, stream + [next], start, end)
+}
+
+proof fn numbers_skip(run: Run, level: Level, stream: [Kind], start: Int, end: Int) {
+  about has_numbers(run, level, stream, start, end)
+
+  require has_numbers(run, level, stream, start, end)
+  require end < stream.size and number_of(stream[end], level.name).size == 0
+
+  claim has_numbers(run, level, stream, start, end + 1)
+}
+
 proof fn step_is_right(before: Tracker, kind: Kind, after: Tracker, closed: [Group]) {
   require is_step(before, kind, after, closed) and before.is_right()
   require before.has_closed_by(before.position)
@@ -194,14 +228,14 @@ proof fn step_accepts(before: Tracker, kind: Kind, after: Tracker, closed: [Grou
   prove every depth in 0..after.layout.levels.size {
     every end in 1..=after.stream.size {
       every start in 0..end {
-        is_accepted_if_sound(after.layout, after.stream, after.closed, depth, start, end)
+        is_judged_rightly(after.layout, after.stream, after.closed, depth, start, end)
       }
     }
   } by {
     if end == after.stream.size {
       step_accepts_new(before, kind, after, closed, depth, start)
     } else {
-      prove is_accepted_if_sound(before.layout, before.stream, before.closed, depth, start, end)
+      prove is_judged_rightly(before.layout, before.stream, before.closed, depth, start, end)
       verdict_stays(before.layout, before.stream, kind, before.closed, closed, depth, start, end)
     }
   }
@@ -217,12 +251,12 @@ proof fn verdict_stays(
   start: Int,
   end: Int,
 ) {
-  require is_accepted_if_sound(layout, stream, groups, depth, start, end)
+  require is_judged_rightly(layout, stream, groups, depth, start, end)
   require every group in closed {
     if group.is_accepted() { group.end == stream.size + 1 }
   }
 
-  claim is_accepted_if_sound(layout, stream + [kind], groups + closed, depth, start, end)
+  claim is_judged_rightly(layout, stream + [kind], groups + closed, depth, start, end)
 
   prove (stream + [kind])[start..end] == stream[start..end]
 }
@@ -239,9 +273,7 @@ proof fn step_accepts_new(
   require 0 <= depth < before.layout.levels.size and 0 <= start <= before.position
   require start == before.position or before.tracks(depth, start)
 
-  claim is_accepted_if_sound(
-    after.layout, after.stream, after.closed, depth, start, after.stream.size,
-  )
+  claim is_judged_rightly(after.layout, after.stream, after.closed, depth, start, after.stream.size)
 
   step_begins_soundly(before, kind, after, closed, depth, start)
   ends_well = after.discrepancies.size == before.discrepancies.size
