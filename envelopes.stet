@@ -9,6 +9,7 @@ import ./discrepancy
 import ./kind
 import ./layout
 import ./sequence
+import ./soundness
 import ./tracker
 import ./writer
 
@@ -69,7 +70,15 @@ pub fn add_trailers<Record: Owned + Copy>(
   take classify: fn(Record) -> Kind,
   take make_trailer: fn(Record, Trailer) -> Record?,
 ) -> List<Record> fails WriteError {
+  claim if succeeds { soundness.is_sound_stream(layout, result.map(old classify)) }
+
   var stream = Writer<Record>.new(layout, classify, make_trailer), output = List<Record>()
-  for record in records { output.append(stream.write(record)) }
+  spec fresh = stream
+  for record in records {
+    invariant stream.has_read_back(fresh, output)
+
+    output.append(stream.write(record))
+  }
+
   output + stream.finish()
 }

@@ -8,6 +8,7 @@ import ./checker { Checker }
 import ./discrepancy { Discrepancy }
 import ./kind { Kind, Trailer }
 import ./layout { Layout }
+import ./soundness { is_sound_stream }
 
 pub type WriteError =
   // A receiver would find this. Its position is in the output.
@@ -35,6 +36,17 @@ pub type Writer<Record: Owned + Copy> {
   error: WriteError?,
 }
 
+// For claims: whether this is `before`, after it has read back just these records.
+pub spec fn Writer.has_read_back(self, before: Writer<Record>, output: [Record]) -> Bool {
+  identical(@checker.layout(), before.checker.layout())
+    and identical(@classify, before.classify)
+    and @checker.stream() == before.checker.stream() + output.map(record => @classify(record))
+}
+
+pub spec fn Writer.kinds(self, records: [Record]) -> [Kind] {
+  records.map(record => @classify(record))
+}
+
 // make_trailer is given the group's header too, since trailers often repeat some of its fields. It
 // returns none if a figure doesn't fit the format.
 pub fn Writer.new(
@@ -48,6 +60,8 @@ pub fn Writer.new(
 // Returns what to send next, which is any trailers that are due and then the record itself. That
 // may be a trailer, but only if it's correct, since replacing a wrong one would hide the damage.
 pub fn Writer.write(edit self, take record: Record) -> List<Record> fails WriteError {
+  claim if succeeds { @has_read_back(old self, result) }
+
   kind = @classify(record)
   staying_open = match kind {
     :header(header) => @layout.depth_of(header.level)
@@ -64,6 +78,10 @@ pub fn Writer.write(edit self, take record: Record) -> List<Record> fails WriteE
 // Ends the innermost open group now, and returns its trailer, or none if no group is open. Use it
 // when the next record is a detail of the enclosing group, or padding that follows the trailer.
 pub fn Writer.end_group(edit self) -> Record? fails WriteError {
+  claim if succeeds {
+    @has_read_back(old self, if result is some(record) { [record] } else { [] })
+  }
+
   if @error is some(error) { fail error }
   due = try @checker.due_trailer()
   record = @make_trailer(@headers[@headers.size - 1], due) else @stop(:unwritable(due))
@@ -75,6 +93,13 @@ pub fn Writer.end_group(edit self) -> Record? fails WriteError {
 
 // Returns the trailers of the groups that are still open.
 pub fn Writer.finish(take self) -> List<Record> fails WriteError {
+  claim if succeeds {
+    is_sound_stream(
+      (old self).checker.layout(),
+      (old self).checker.stream() + (old self).kinds(result),
+    )
+  }
+
   var writer = take self
   output = writer.end_groups(0)
   if writer.checker.finish().discrepancies.first() is some(found) { fail :rejected(found) }
@@ -82,10 +107,14 @@ pub fn Writer.finish(take self) -> List<Record> fails WriteError {
 }
 
 fn Writer.end_groups(edit self, staying_open: Int) -> List<Record> fails WriteError {
+  claim if succeeds { @has_read_back(old self, result) }
+
   if @error is some(error) { fail error }
 
   var trailers = List<Record>()
   for _ in staying_open..@headers.size {
+    invariant @has_read_back(old self, trailers)
+
     trailers.push(@end_group() else panic("each header that's kept has an open group"))
   }
 
