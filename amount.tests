@@ -65,3 +65,37 @@ test "it prints as the decimal module does, and reads back" (units: Int, places:
   expect Amount.read(decimal.text(units, places)) == amount
   expect Amount.read_units("{units}", places) == amount
 }
+
+// Returns a short number in millionths, reading it a byte at a time.
+fn plain_read(text: Str) -> Int? {
+  var units = 0, digits = 0, places: Int? = none
+  for at, byte in text.bytes {
+    match byte {
+      '+' | '-' if at == 0 => {}
+      '.' if places is none => places = 0
+      '0'..='9' => {
+        units = units * 10 + Int(byte - '0')
+        digits += 1
+        places = places.map(count => count + 1)
+      }
+      else => return none
+    }
+  }
+
+  if digits == 0 { return none }
+  (if text.starts_with("-") { -units } else { units }) * 10.pow(6 - (places else 0))
+}
+
+test "every short text is read or refused as a plain reader would" {
+  var texts: List<Text> = [""]
+  for _ in 0..4 {
+    texts =
+      texts.flat_map(text => ["", "+", "-", ".", "0", "7", "_", " "].map(last => "{text}{last}"))
+  }
+
+  for text in texts {
+    amount = plain_read(text).map(units => Amount.of_units(units, 6))
+    expect Amount.read(text) == amount
+    expect Amount.read_units(text, 0) == if text.has('.') { none } else { amount }
+  }
+}

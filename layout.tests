@@ -28,3 +28,15 @@ test "a level can only count the levels inside it" {
   name = each("file", "batch", "box")
   expect Layout([level("file"), level("batch", [:groups(name)])]) fails :not_an_inner_level(_)
 }
+
+fn refusal(levels: List<Level>) -> Text {
+  _ = Layout(levels) catch e { return "{e}" }
+  "accepted"
+}
+
+test refusal {
+  []                                   => "a layout needs at least one level"
+  [level("a"), level("b"), level("a")] => "two levels are named a"
+  [level("a", [:details, :records, :details])] => "two controls of one level are named details"
+  [level("a", [:groups("b")])]         => "a control counts b, which isn't a level further in"
+}

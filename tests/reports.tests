@@ -1,6 +1,6 @@
 // Compares whole reports with the reference reader's, on generated layouts and streams.
 
-import envelopes { Group, Kind, Level, Report }
+import envelopes { Checker, Group, Kind, Level, Report }
 import random
 import ./generated { any_levels, any_record, damage, sound_group, sound_stream }
 import ./reference { Verdict, expected_report }
@@ -67,6 +67,34 @@ test "a sound group of any level is accepted between any other records" (seed: u
 
   accepted = check(levels, before + group + after).accepted(levels[depth].name)
   expect accepted.any(it => it.start == before.size and it.end == before.size + group.size)
+}
+
+test "a Checker gives each verdict and discrepancy as soon as it's due" (seed: u64) {
+  var rng = random.new(seed)
+  levels = any_levels(edit rng)
+  var records = sound_stream(edit rng, levels), checker = Checker(layout_of(levels))
+  for _ in 0..3 { damage(edit rng, edit records) }
+  expected = expected_report(levels, records)
+
+  for at, record in records {
+    expect checker.position() == at
+    expect checker.push(record).map(verdict_of)
+      == expected.groups.filter(group => closed_at(group) == at)
+    expect checker.discrepancies() == expected.discrepancies.filter(found => found.position <= at)
+  }
+
+  expect checker.finish().groups.map(verdict_of)
+    == expected.groups.filter(group => closed_at(group) == records.size)
+}
+
+// A group closes at its trailer, or else at the record that cuts it off.
+fn closed_at(group: Verdict) -> Int {
+  last = group.discrepancies.last() else return group.end - 1
+  if last.problem is :missing_trailer and last.position == group.end {
+    group.end
+  } else {
+    group.end - 1
+  }
 }
 
 // A generator that stopped reaching some problem would leave the tests above passing.

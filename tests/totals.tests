@@ -1,4 +1,4 @@
-import envelopes { Amount, Checker }
+import envelopes { Amount, Checker, Control, Level }
 import ./sample { check, classify, layout_of, levels, messages, verdicts }
 
 test "a sound file is accepted at every level" {
@@ -48,6 +48,7 @@ test "names that the layout lacks are discrepancies" {
   expect report.discrepancies.map(each => each.problem)
     == [:unknown_amount("fee"), :unknown_level("box"), :unknown_level("box")]
   expect verdicts(report) == "!batch 1..6, !file 0..7"
+  expect messages(report)[1] == "record 4, in the batch from record 2: no level is named box"
 }
 
 test "an amount that the layout lacks is charged to its header's own group" {
@@ -63,4 +64,18 @@ test "a batch's verdict comes with its trailer, before the stream ends" {
   expect checker.push(classify("/batch count=1 total=1")).map(batch => batch.is_accepted())
     == [true]
   expect verdicts(checker.finish()) == "!file 0..4"
+}
+
+test "totals are exact beyond an Int and down to the 18th place, and a hash keeps its sign" {
+  controls: List<Control> = [
+    Control("sum", :sum("pay")),
+    Control("short", :hash("pay", 2)),
+    Control("long", :hash("pay", 255)),
+  ]
+
+  sum = "-18446744073709551616.000000000000000001"
+  body = "file; pay -9223372036854775808; pay -0.000000000000000001; pay -9223372036854775808"
+  file: List<Level> = [Level { name: "file", controls }]
+  expect check("{body}; /file sum={sum} short=-16.000000000000000001 long={sum}", file).is_clean()
+  expect messages(check("{body}; /file sum=0 short=-16 long={sum}", file)).size == 2
 }

@@ -1,4 +1,4 @@
-import envelopes { Discrepancy, Kind, Level, Trailer, Writer }
+import envelopes { Discrepancy, Kind, Level, Trailer, WriteError, Writer }
 import random
 import ./generated
 import ./model { Line }
@@ -39,6 +39,13 @@ test "records that a receiver would reject are refused" {
   numbered[1].numbering = :consecutive
   records = each("#", "pay 1", "batch 1", "file; pay x", "file; /batch", "file; batch 1; batch 3")
   expect written(records, numbered) fails :rejected(_)
+}
+
+test "a refusal says what a receiver would find, or which trailer can't be written" {
+  expect "{WriteError.rejected(Discrepancy { position: 0, owner: none, problem: :empty })}"
+    == "the output would be rejected: record 1: there are no records"
+  expect "{WriteError.unwritable(Trailer { level: "batch" })}"
+    == "the trailer of a batch can't be written"
 }
 
 fn make_faulty(_header: Text, _trailer: Trailer, record: Text?) -> Text? { record }

@@ -1,0 +1,59 @@
+// Writes a million records as a stream, damages every thousandth batch on the way, and checks what
+// arrives. Work that grew with the square of the stream would keep this from finishing.
+
+import envelopes { Amount, Checker, Control, Figure, Header, Kind, Layout, Level, Trailer, Writer }
+
+const batches = 100_000
+const payments = 8
+
+type Receiver {
+  checker: Checker,
+  accepted: Int = 0,
+  rejected: List<Int> = [],
+  file_discrepancies: Int = 0,
+}
+
+fn Receiver.receive(edit self, records: [Kind]) {
+  for record in records {
+    is_lost =
+      record is :trailer(trailer) and trailer.sequence is some(number) and number % 1000 == 0
+    if is_lost { continue }
+
+    for group in @checker.push(record) {
+      if group.level == "file" {
+        @file_discrepancies = group.discrepancies.size
+      } else if group.is_accepted() {
+        @accepted += 1
+      } else {
+        @rejected.push(group.sequence else panic("each batch has a number"))
+      }
+    }
+  }
+}
+
+fn as_is(record: Kind) -> Kind { record }
+
+fn make_trailer(_header: Kind, trailer: Trailer) -> Kind? { :trailer(trailer) }
+
+fn main() {
+  controls: List<Control> = [Control("count", :details), Control("total", :sum("pay"))]
+  layout = Layout([
+    Level { name: "file", controls },
+    Level { name: "batch", controls, numbering: :unique },
+  ])
+
+  var writer = Writer<Kind>.new(layout, as_is, make_trailer)
+  var receiver = Receiver { checker: Checker(layout) }
+  payment = Kind.detail([Figure("pay", Amount.of_units(Int.max_value(), 2))])
+  receiver.receive(writer.write(:header(Header { level: "file" })))
+  for number in 1..=batches {
+    receiver.receive(writer.write(:header(Header { level: "batch", sequence: number })))
+    for _ in 0..payments { receiver.receive(writer.write(payment)) }
+  }
+
+  receiver.receive(writer.finish())
+  damaged = List.filled_by(batches / 1000, index => (index + 1) * 1000)
+  if receiver.rejected != damaged { panic("the wrong batches were rejected") }
+  if receiver.accepted != batches - damaged.size { panic("a sound batch went missing") }
+  if receiver.file_discrepancies != damaged.size { panic("the file has the wrong discrepancies") }
+}
