@@ -112,6 +112,9 @@ pub fn Amount.low_digits(self, digits: u8) -> Amount {
 
   modulus = Integer.from_int(10).pow(Int(digits) + all_places)
   division = divide(@scaled, modulus)
+
+  // Without this step the search is long, and can fail in a project that uses the package.
+  proof powers_agree(digits + 18)
   prove modulus.value() == 10.power(digits + 18) and modulus.value() > 0
   proof remainder_is_unique(
     @value(),
@@ -120,6 +123,12 @@ pub fn Amount.low_digits(self, digits: u8) -> Amount {
     division.remainder.value(),
   )
   Amount { scaled: division.remainder }
+}
+
+proof fn powers_agree(exponent: Int) {
+  claim big.power(10, exponent) == 10.power(exponent)
+
+  if exponent > 0 { powers_agree(exponent - 1) }
 }
 
 proof fn remainder_is_unique(number: Int, modulus: Int, quotient: Int, rest: Int) {

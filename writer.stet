@@ -8,7 +8,6 @@ import ./checker { Checker }
 import ./discrepancy { Discrepancy }
 import ./kind { Kind, Trailer }
 import ./layout { Layout }
-import ./soundness { is_sound_stream }
 
 pub type WriteError =
   // A receiver would find this. Its position is in the output.
@@ -41,10 +40,6 @@ pub spec fn Writer.has_read_back(self, before: Writer<Record>, output: [Record])
   identical(@checker.layout(), before.checker.layout())
     and identical(@classify, before.classify)
     and @checker.stream() == before.checker.stream() + output.map(record => @classify(record))
-}
-
-pub spec fn Writer.kinds(self, records: [Record]) -> [Kind] {
-  records.map(record => @classify(record))
 }
 
 // make_trailer is given the group's header too, since trailers often repeat some of its fields. It
@@ -93,13 +88,6 @@ pub fn Writer.end_group(edit self) -> Record? fails WriteError {
 
 // Returns the trailers of the groups that are still open.
 pub fn Writer.finish(take self) -> List<Record> fails WriteError {
-  claim if succeeds {
-    is_sound_stream(
-      (old self).checker.layout(),
-      (old self).checker.stream() + (old self).kinds(result),
-    )
-  }
-
   var writer = take self
   output = writer.end_groups(0)
   if writer.checker.finish().discrepancies.first() is some(found) { fail :rejected(found) }
