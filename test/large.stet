@@ -1,5 +1,6 @@
 // Writes a million records as a stream, damages every thousandth batch on the way, and checks what
-// arrives. Work that grew with the square of the stream would keep this from finishing.
+// arrives. Then it does the same to a long list, without the damage. Work that grew with the square
+// of the records would keep this from finishing.
 
 import envelopes { Amount, Checker, Control, Figure, Header, Kind, Layout, Level, Trailer, Writer }
 
@@ -42,9 +43,25 @@ fn main() {
     Level { name: "batch", controls, numbering: :unique },
   ])
 
+  payment = Kind.detail([Figure("pay", Amount.of_units(Int.max_value(), 2))])
+  as_a_stream(layout, payment)
+  as_a_list(layout, payment)
+}
+
+fn as_a_list(layout: Layout, payment: Kind) {
+  var records: List<Kind> = [:header(Header { level: "file" })]
+  for number in 1..=batches {
+    records.extend([:header(Header { level: "batch", sequence: number }), payment])
+  }
+
+  sent = envelopes.add_trailers(layout, records, as_is, make_trailer)
+  report = envelopes.check(layout, sent, as_is)
+  if not report.is_clean() or report.groups.size != batches + 1 { panic("the list isn't accepted") }
+}
+
+fn as_a_stream(layout: Layout, payment: Kind) {
   var writer = Writer<Kind>.new(layout, as_is, make_trailer)
   var receiver = Receiver { checker: Checker(layout) }
-  payment = Kind.detail([Figure("pay", Amount.of_units(Int.max_value(), 2))])
   receiver.receive(writer.write(:header(Header { level: "file" })))
   for number in 1..=batches {
     receiver.receive(writer.write(:header(Header { level: "batch", sequence: number })))
