@@ -115,13 +115,6 @@ pub fn Amount.low_digits(self, digits: u8) -> Amount {
 
   // Without this step the search is long, and can fail in a project that uses the package.
   proof powers_agree(digits + 18)
-  prove modulus.value() == 10.power(digits + 18) and modulus.value() > 0
-  proof remainder_is_unique(
-    @value(),
-    modulus.value(),
-    division.quotient.value(),
-    division.remainder.value(),
-  )
   Amount { scaled: division.remainder }
 }
 
@@ -129,13 +122,6 @@ proof fn powers_agree(exponent: Int) {
   claim big.power(10, exponent) == 10.power(exponent)
 
   if exponent > 0 { powers_agree(exponent - 1) }
-}
-
-proof fn remainder_is_unique(number: Int, modulus: Int, quotient: Int, rest: Int) {
-  require modulus > 0, quotient * modulus + rest == number
-  require -modulus < rest < modulus, rest * number >= 0
-
-  claim rest == remainder(number, modulus)
 }
 
 fn Amount.whole_units(self, places: Places) -> Integer? {

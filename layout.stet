@@ -79,8 +79,6 @@ pub fn Layout.new(take levels: List<Level>) -> Layout fails LayoutError {
 
   var amount_names = List<Text>()
   for depth, level in levels {
-    invariant every name: Text { amount_names.has(name) == is_summed(levels[..depth], name) }
-
     if levels[..depth].any(outer => outer.name == level.name) { fail :repeated_level(level.name) }
 
     for index, control in level.controls {

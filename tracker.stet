@@ -143,8 +143,9 @@ pub fn Tracker.push(edit self, kind: Kind) -> List<Group> {
   }
 
   @check_amounts(kind)
-  prove @has_placed(before, kind, closed)
   @count(kind)
+
+  // This is all that the lemmas know of the steps above.
   prove @has_placed(old self, kind, closed)
   proof step_is_right(old self, kind, self, closed)
   closed
@@ -160,7 +161,6 @@ fn Tracker.receive(edit self, kind: Kind) {
     group.describes_longer(@layout, @stream, kind)
   }
 
-  proof numbers_stay(@outermost, @layout.levels[0], @stream, 0, @position, kind)
   prove every depth, group in @open {
     if depth + 1 < @layout.levels.size {
       has_numbers(
@@ -171,8 +171,6 @@ fn Tracker.receive(edit self, kind: Kind) {
         @position,
       )
     }
-  } by {
-    numbers_stay(group.children, @layout.levels[depth + 1], @stream, group.start, @position, kind)
   }
 
   @stream = proof_only(@stream + [kind])
@@ -302,7 +300,6 @@ fn Tracker.open_for_detail(edit self) {
   while @open.is_empty() or not @layout.holds_details(@open.size - 1) {
     invariant @is_caught_up() and @keeps_groups_of(old self)
     invariant only_added_at(@position, old @discrepancies, @discrepancies)
-    invariant @open.size >= old @open.size and if is_held { @open.size == old @open.size }
     invariant @discrepancies.size - old @discrepancies.size == @open.size - old @open.size
 
     @open_without_header()
@@ -372,10 +369,8 @@ fn Tracker.check_trailer(edit self, trailer: Trailer) -> List<Figure> {
 
   @check_repeated_sequence(trailer.sequence)
   totals = @totals()
-  spec reported = @discrepancies.size
-  for at, problem in figures.compare(trailer.figures, totals) {
+  for problem in figures.compare(trailer.figures, totals) {
     invariant only_added_at(old @position, old @discrepancies, @discrepancies)
-    invariant @discrepancies.size == reported + at
 
     @report(problem)
   }
@@ -457,7 +452,6 @@ fn Tracker.open_up_to(edit self, count: Size) {
   claim only_added_at(@position, old @discrepancies, @discrepancies)
 
   while @open.size < count {
-    invariant @open.size >= old @open.size and @keeps_groups_of(old self)
     invariant @discrepancies.size - old @discrepancies.size == @open.size - old @open.size
     invariant only_added_at(old @position, old @discrepancies, @discrepancies)
 

@@ -101,8 +101,6 @@ fn Writer.end_groups(edit self, staying_open: Int) -> List<Record> fails WriteEr
 
   var trailers = List<Record>()
   for _ in staying_open..@headers.size {
-    invariant @has_read_back(old self, trailers)
-
     trailers.push(@end_group() else panic("each header that's kept has an open group"))
   }
 

@@ -188,12 +188,6 @@ proof fn Group.describes_longer(self, layout: Layout, stream: [Kind], next: Kind
   claim @describes(layout, stream + [next])
 }
 
-proof fn numbers_stay(run: Run, level: Level, stream: [Kind], start: Int, end: Int, next: Kind) {
-  require has_numbers(run, level, stream, start, end)
-
-  claim has_numbers(run, level, stream + [next], start, end)
-}
-
 proof fn numbers_skip(run: Run, level: Level, stream: [Kind], start: Int, end: Int) {
   about has_numbers(run, level, stream, start, end)
 
@@ -236,29 +230,8 @@ proof fn step_accepts(before: Tracker, kind: Kind, after: Tracker, closed: [Grou
       step_accepts_new(before, kind, after, closed, depth, start)
     } else {
       prove is_judged_rightly(before.layout, before.stream, before.closed, depth, start, end)
-      verdict_stays(before.layout, before.stream, kind, before.closed, closed, depth, start, end)
     }
   }
-}
-
-proof fn verdict_stays(
-  layout: Layout,
-  stream: [Kind],
-  kind: Kind,
-  groups: [Group],
-  closed: [Group],
-  depth: Int,
-  start: Int,
-  end: Int,
-) {
-  require is_judged_rightly(layout, stream, groups, depth, start, end)
-  require every group in closed {
-    if group.is_accepted() { group.end == stream.size + 1 }
-  }
-
-  claim is_judged_rightly(layout, stream + [kind], groups + closed, depth, start, end)
-
-  prove (stream + [kind])[start..end] == stream[start..end]
 }
 
 proof fn step_accepts_new(
@@ -280,13 +253,12 @@ proof fn step_accepts_new(
     and kind is :trailer(_)
     and depth == before.open.size - 1
     and before.has_clean(depth, start)
+
+  // A sound group ends here just if this is the right trailer for a clean innermost group.
   prove is_sound_group(after.layout, depth, after.stream[start..after.stream.size]) == ends_well
   prove if ends_well {
     closed.size > 0 and after.closed[before.closed.size] == closed[0]
   }
-
-  prove has_accepted(after.closed, after.layout.levels[depth].name, start, after.stream.size)
-    == ends_well
 }
 
 proof fn step_tracks(
@@ -329,11 +301,7 @@ proof fn step_begins_soundly(
   claim still_open(after.stream[start..])
     == still_open(before.stream[start..]) + Int(kind is :header(_)) - Int(kind is :trailer(_))
 
-  kinds = before.stream[start..]
-  prove after.stream[start..] == kinds + [kind]
-  one_more_record(before.layout, depth, kinds, kind)
   if start < before.position and before.has_clean(depth, start) {
-    prove before.open[before.open.size - 1].has_header
     before.admits_what_is_in_place(start, kind)
   }
 }
@@ -343,29 +311,7 @@ proof fn step_tracks_stream(before: Tracker, kind: Kind, after: Tracker, closed:
 
   claim after.tracks_stream()
 
-  one_more_record(before.layout, 0, before.stream, kind)
-  if before.discrepancies.size == 0 {
-    before.admits_what_is_in_place(0, kind)
-    prove before.stream[0..] == before.stream
-  }
-}
-
-proof fn one_more_record(layout: Layout, depth: Int, kinds: [Kind], next: Kind) {
-  claim still_open(kinds + [next])
-    == still_open(kinds) + Int(next is :header(_)) - Int(next is :trailer(_))
-  claim begins_soundly(layout, depth, kinds + [next])
-    == if kinds.size == 0 {
-      opens(layout, depth, next)
-    } else {
-      begins_soundly(layout, depth, kinds)
-        and still_open(kinds) > 0
-        and is_in_place(layout, depth + still_open(kinds) - 1, kinds, next)
-    }
-
-  claim are_all_in_place(layout, kinds + [next])
-    == (are_all_in_place(layout, kinds) and is_in_place(layout, still_open(kinds) - 1, kinds, next))
-
-  prove (kinds + [next])[..kinds.size] == kinds
+  if before.discrepancies.size == 0 { before.admits_what_is_in_place(0, kind) }
 }
 
 // The innermost open group began at the last header of its level, so it's the one that's judged.
@@ -378,17 +324,4 @@ proof fn Tracker.admits_what_is_in_place(self, start: Int, kind: Kind) {
   }
 
   claim is_in_place(@layout, @open.size - 1, @stream[start..], kind) == @admits(kind)
-
-  if @open.last() is some(group) {
-    name = @innermost_level().name
-    kinds = @stream[start..]
-    prove group.fits(@layout, @open.size - 1, @stream, @position)
-    prove is_header_of(kinds[group.start - start], name)
-    prove every at in group.start - start + 1..kinds.size { not is_header_of(kinds[at], name) } by {
-      prove group.may_have(name, at + start, @stream[at + start])
-    }
-
-    prove kinds.find_last_where(it => is_header_of(it, name)) == group.start - start
-    prove kinds[group.start - start..] == @innermost_records()
-  }
 }

@@ -51,7 +51,7 @@ fn main() {
 fn as_a_list(layout: Layout, payment: Kind) {
   var records: List<Kind> = [:header(Header { level: "file" })]
   for number in 1..=batches {
-    records.extend([:header(Header { level: "batch", sequence: number }), payment])
+    records.extend([:header(Header { level: "batch", sequence: number }), copy payment])
   }
 
   sent = envelopes.add_trailers(layout, records, as_is, make_trailer)
