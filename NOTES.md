@@ -20,8 +20,9 @@
 - An unreadable record is charged to the innermost open group, or else to the stream. It counts as a record, but not as a detail.
 - A group's totals come from its records, and never from the trailers of the groups inside it.
 - A group that has lost its header or trailer is measured as if it had both, so the loss isn't also reported as its wrong count.
+- A hash total keeps its sum's sign and decimal places.
 - A trailer has to state every control of its level. A figure that's stated twice has to be right both times.
 - A level, figure or amount whose name isn't in the layout is a discrepancy.
-- A sequence number is compared with the last one that a sibling's header had, right or wrong. Siblings of different parents are never compared.
+- A sequence number is compared with the last one that a sibling's header had, right or wrong, or on a `:unique` level with all of theirs. Siblings of different parents are never compared.
 - The writer keeps a trailer that it's given if it's correct, and fails if it isn't. It never renumbers a header.
 - The writer puts a trailer just before the next header or outer trailer, so filler that comes first ends up inside the group.

@@ -89,21 +89,36 @@ An `Amount` has any size and up to 18 decimal places, and is never rounded. Make
 Memory only grows with the discrepancies, and with the sequence numbers of a `:unique` level.
 
 ## What's proved
-These hold for every layout and every stream of classified records that's given to a `Checker`. They are also proved of `check`, for the classifier in the demo.
-- An accepted group begins with a header of its level and ends with a trailer of its level. So one that lacks either is never accepted.
-- That trailer states each of the level's controls, and each is exactly what the group's records add up to. If it gives or has to give a sequence number, that's its header's.
-- A discrepancy anywhere after a group's first record, up to its last, rejects that group, however deep inside it is.
-- A group is never charged with a discrepancy from a position before its `start` or after its `end`.
+A group is *sound* if, going by its own records alone:
+- It runs from a header of its level to a trailer of its level.
+- That trailer states each of the level's controls and nothing else, and each is exactly what the records add up to. If it gives or has to give a sequence number, that's its header's.
+- Its header has a number if the level is numbered, and each amount has a name that some control adds up.
+- It holds only filler, details where its level allows them, and sound groups of the next level, whose numbers keep to that level's rule.
 
-The proofs start from what your classifier returns, so they don't cover it.
+A stream is sound if it has only filler and one or more sound groups of the outermost level, whose numbers keep to the rule. soundness.stet has these definitions, and promises.stet has the claims.
+
+These hold for every layout and every stream of classified records that's given to a `Checker`. They are also proved of `check`, for the classifiers in demo/ and test/.
+- Every sound group is accepted, and no other is. So a group that lacks its trailer is never accepted, and nothing before or after a group changes its verdict.
+- A report is clean if the stream is sound, and only then.
+- A group lists every discrepancy found after its first record and up to its last, and all those of the groups that closed inside it. The report lists all those of every group.
+- A group is never charged with a discrepancy from a position before its `start` or after its `end`.
+- A group that has a header has that header's number, and the exact totals of its records, even if it's rejected or has lost its trailer. One without a header has no number.
+- Each record that isn't filler is in a group, or is at the position of a discrepancy.
+- No group is reported twice, and `accepted` and `rejected` give just the report's groups of that level and verdict.
+
+The proofs start from what your classifier returns, so they don't cover it, or reading an `Amount` from text. They are about calls that return, and don't rule out a panic.
 
 ## What's checked at run time
-The writer reads back each record that it's about to return, including the trailers that your function makes, and fails if that finds a discrepancy. So a total that was cut to fit its field isn't sent.
+The writer reads back each record that it's about to return, including the trailers that your function makes, and fails if that finds a discrepancy. So a total that was cut to fit its field isn't sent. For the same classifiers, it's proved that no record skips that check, and so that what `add_trailers` returns is a sound stream.
+
+Some indexes and counts in the checker's and the writer's own state are also checked as they run.
 
 ## What's only tested
-- That every sound group is accepted, whatever damage is around it, and that an enclosing group lists all the discrepancies of those inside it.
-- That unreadable records, misplaced records and numbers that are out of sequence are noticed, and that no record goes missing.
-- That the writer succeeds on sound input.
-- Reading and printing amounts, and the wording of discrepancies.
+- Which discrepancies a damaged stream gets: their kinds, contents, owners and order, and the exact position of each.
+- Which rejected groups are listed, where each starts and ends, and the totals of one that has lost its header.
+- That the writer succeeds on sound input, keeps the records that it's given, and adds only the trailers that are due.
+- That `Layout` accepts the levels that make sense, and refuses the rest.
+- Reading and printing amounts, and the wording of messages.
+- That a million records go through, and that nothing panics.
 
-The first three are tested by damaging generated streams, and comparing the results with a plain definition of a sound group (tests/model.tests).
+The first three are tested on generated layouts, which have every measure and option, with sound and damaged streams. Each whole report is compared with that of a slow, plain reader (tests/reference.tests).
