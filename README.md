@@ -33,13 +33,17 @@ fn main() {
     Level { name: "batch", controls: [Control("total", :sum("amount"))], numbering: :consecutive },
   ])
 
-  lines: List<Text> = ["H,1", "D,5.00", "H,2", "D,0.10", "D,0.20", "T,2,0.30"]
+  damaged: List<Text> = ["H,1", "D,5.00"]
+  sent_twice: List<Text> = ["H,2", "D,0.10", "D,0.20", "T,2,0.30", "H,3", "D,7", "T,3,7.00"]
+  lines = damaged + sent_twice + sent_twice
   report = envelopes.check(layout, lines, classify)
 
   // record 3, in the batch from record 1: the trailer is missing
+  // record 10: the batch numbered 2 is out of sequence after 3
   for discrepancy in report.discrepancies { Console.print("{discrepancy}") }
 
   // H,2 D,0.10 D,0.20 T,2,0.30
+  // H,3 D,7 T,3,7.00
   for batch in report.accepted("batch") { Console.print(lines[batch.start..batch.end].join(" ")) }
 
   // H,7 D,1.25 D,2 T,7,3.25
