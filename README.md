@@ -7,7 +7,7 @@ Add it to your project with `stet add DIR acme/envelopes`, where DIR is this fol
 Describe the levels from the outermost in, and write a function that says what each record is. Records can be of any type.
 
 ```stet
-import acme/envelopes { Amount, Control, Figure, Header, Kind, Layout, Level, Trailer }
+import acme/envelopes { Amount, Control, Figure, Group, Header, Kind, Layout, Level, Report, Trailer }
 
 fn classify(line: Text) -> Kind { parse(line) else :unreadable(line) }
 
@@ -28,6 +28,8 @@ fn make_trailer(_header: Text, trailer: Trailer) -> Text? {
   "T,{try trailer.sequence},{try trailer.figure("total")?.to_fixed(2)}"
 }
 
+fn batches_to_pay(report: Report) -> List<Group> { report.accepted("batch") }
+
 fn main() {
   layout = Layout([
     Level { name: "batch", controls: [Control("total", :sum("amount"))], numbering: :consecutive },
@@ -44,7 +46,7 @@ fn main() {
 
   // H,2 D,0.10 D,0.20 T,2,0.30
   // H,3 D,7 T,3,7.00
-  for batch in report.accepted("batch") { Console.print(lines[batch.start..batch.end].join(" ")) }
+  for batch in batches_to_pay(report) { Console.print(lines[batch.start..batch.end].join(" ")) }
 
   // H,7 D,1.25 D,2 T,7,3.25
   outgoing: List<Text> = ["H,7", "D,1.25", "D,2"]
