@@ -1,7 +1,7 @@
 # Notes
 
 ## Open questions about the spec
-- **Who is to blame for a gap or a repeat in sequence numbers?** The enclosing group, or the stream for the outermost level. Blaming the later group would let one garbled number reject a sound sibling, which the spec forbids. So a batch that is sent twice is accepted twice, inside a file that is rejected.
+- **Who is to blame for a gap or a repeat in sequence numbers?** The enclosing group, or the stream for the outermost level. Blaming the later group would let one garbled number reject a sound sibling, which the spec forbids. So a batch that is sent twice is accepted twice, and a caller that pays every accepted batch pays it twice. The report doesn't name every repeat, so README.md tells callers to keep track themselves. The alternative is to reject a group whose number an accepted sibling already has, which needs an exception in the spec.
 - **Does damage that's "reported to" an enclosing group reject it?** Yes, even if that group's own trailer agrees with its records.
 - **Is a sound group accepted inside a rejected one?** Yes, even if the outer header or trailer is lost, since either loss can be caused by damage in a sibling.
 - **Is an empty stream clean?** No. A transfer that delivered nothing shouldn't pass for a good one.

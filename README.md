@@ -28,7 +28,15 @@ fn make_trailer(_header: Text, trailer: Trailer) -> Text? {
   "T,{try trailer.sequence},{try trailer.figure("total")?.to_fixed(2)}"
 }
 
-fn batches_to_pay(report: Report) -> List<Group> { report.accepted("batch") }
+// A batch that's sent twice is accepted twice, so this keeps only the first with each number.
+fn batches_to_pay(report: Report) -> List<Group> {
+  var seen = Set<Int?>(), batches = List<Group>()
+  for batch in report.accepted("batch") {
+    if seen.add(batch.sequence) { batches.push(batch) }
+  }
+
+  batches
+}
 
 fn main() {
   layout = Layout([
@@ -54,11 +62,13 @@ fn main() {
 }
 ```
 
-demo/main.stet does the same with batches inside a file, and tests/formats.tests describes X12 and NACHA.
+demo/main.stet checks and writes batches inside a file, and tests/formats.tests describes X12 and NACHA.
 
 A group is accepted if it has its header and trailer, and no discrepancy at any depth. A rejected group doesn't affect its siblings, but it rejects every group around it. `report.is_clean()` says that the whole stream has no discrepancy.
 
-**A gap or a repeat in sequence numbers is charged to the enclosing group,** or to the stream at the outermost level. So a batch that's sent twice is accepted twice. Before you act on the accepted groups of a report that isn't clean, look for `:out_of_sequence` in its discrepancies, which gives the position of the header.
+**A batch that's sent twice is accepted twice,** since a gap or a repeat in sequence numbers is charged to the enclosing group, or to the stream at the outermost level. So keep track of the batches that you've acted on, as `batches_to_pay` does. If their numbers start again in each file, tell them apart by a field of the file's header too.
+
+Don't rely on `:out_of_sequence` to find the repeats. Unless the level is `:unique`, it names only the header where the order breaks, so in 2, 3, 2, 3 it misses the second 3. And it never compares the batches of two files, so it may say nothing when a transfer is cut off and starts again.
 
 | A control's measure | What the trailer has to state |
 |-|-|

@@ -31,6 +31,21 @@ test "a lost or repeated batch rejects the file, and none of its batches" {
     == ["record 4, in the file from record 1: the batch numbered {next} is out of sequence after 1"]
 }
 
+test "when several batches are sent again, only the first of them is out of sequence" {
+  batches = "batch 1; /batch 1; batch 2; /batch 2"
+  report = check("file 1; {batches}; {batches}; /file 1", numbered())
+  expect verdicts(report) == "batch 1..3, batch 3..5, batch 5..7, batch 7..9, !file 0..10"
+  expect messages(report)
+    == ["record 6, in the file from record 1: the batch numbered 1 is out of sequence after 2"]
+}
+
+test "when a transfer starts again, its batches aren't compared with the first try's" {
+  levels: List<Level> = [Level { name: "file" }, Level { name: "batch", numbering: :unique }]
+  report = check("file; batch 1; /batch 1; file; batch 1; /batch 1; /file", levels)
+  expect verdicts(report) == "batch 1..3, !file 0..3, batch 4..6, file 3..7"
+  expect messages(report) == ["record 4, in the file from record 1: the trailer is missing"]
+}
+
 test "a number that's garbled into the next batch's doesn't reject that batch" {
   report = check("file 1; batch 2; /batch 1; batch 2; /batch 2; /file 1", numbered())
   expect verdicts(report) == "!batch 1..3, batch 3..5, !file 0..6"
