@@ -3,6 +3,7 @@
 import ./discrepancy { Discrepancy }
 import ./kind { Kind, Trailer }
 import ./layout { Layout }
+import ./soundness { is_sound_stream }
 import ./tracker { Group, Tracker, accepts_just_the_sound, is_right_report }
 
 pub data Report {
@@ -16,7 +17,8 @@ pub fn Report.is_clean(self) -> Bool { @discrepancies.is_empty() }
 
 pub fn Report.accepted(self, level: Str) -> List<Group> {
   claim every group: Group {
-    result.has(group) == (@groups.has(group) and group.level == level and group.is_accepted())
+    copies(result, group)
+      == if group.level == level and group.is_accepted() { copies(@groups, group) } else { 0 }
   }
 
   @groups.filter(group => group.level == level and group.is_accepted())
@@ -24,11 +26,14 @@ pub fn Report.accepted(self, level: Str) -> List<Group> {
 
 pub fn Report.rejected(self, level: Str) -> List<Group> {
   claim every group: Group {
-    result.has(group) == (@groups.has(group) and group.level == level and not group.is_accepted())
+    copies(result, group)
+      == if group.level == level and not group.is_accepted() { copies(@groups, group) } else { 0 }
   }
 
   @groups.filter(group => group.level == level and not group.is_accepted())
 }
+
+spec fn copies(groups: [Group], group: Group) -> Int { groups.count(each => each == group) }
 
 // Checks a stream a record at a time. It keeps the discrepancies, but no records or closed groups.
 pub type Checker { tracker: Tracker }
@@ -75,6 +80,7 @@ pub fn Checker.finish(take self) -> Report {
     (old self).groups() + result.groups,
     result.discrepancies,
   )
+  claim result.is_clean() == is_sound_stream((old self).layout(), (old self).stream())
   claim (old self).discrepancies().is_prefix_of(result.discrepancies)
 
   var tracker = take @tracker

@@ -48,6 +48,7 @@ pub fn check<Record>(
   }
 
   claim tracker.is_right_report(layout, records.map(classify), result.groups, result.discrepancies)
+  claim result.is_clean() == soundness.is_sound_stream(layout, records.map(classify))
 
   var stream = Checker(layout), groups = List<Group>()
   for at, record in records {
