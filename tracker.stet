@@ -32,6 +32,8 @@ pub type Group {
   // Its own, and those of every group inside it.
   pub readonly discrepancies: List<Discrepancy>,
 }
+  // Each group has a record. `are_reported_outward` would let an empty one be listed twice.
+  claim @start < @end
   // A group is never charged with what was found before it began or after it ended.
   claim every found in @discrepancies { @start <= found.position <= @end }
 
@@ -417,7 +419,7 @@ fn Tracker.find_depth(edit self, level: Str) -> Size? {
 
 // Closes the groups at this depth and further in, whose trailers never came.
 fn Tracker.cut_off(edit self, depth: Size) -> List<Group> {
-  proved require @is_caught_up()
+  proved require @is_caught_up() and every group in @open { group.start < @position }
 
   claim @is_caught_up() and @closed == old @closed + result
   claim @open.size == min(old @open.size, depth) and @keeps_groups_of(old self)
@@ -485,6 +487,7 @@ fn Tracker.new_group(self, has_header: Bool, sequence: Int?) -> OpenGroup {
 fn Tracker.close_group(edit self, take totals: List<Figure>, end: Size) -> Group {
   proved require @open.size > 0 and @is_caught_up()
   proved require are_totals(totals, @innermost_level(), @innermost_records())
+  proved require @open[@open.size - 1].start < end
   proved require end == @position
     or (end == @position + 1 <= @stream.size
       and is_trailer_of(@stream[@position], @innermost_level().name))
