@@ -3,7 +3,7 @@
 import ./discrepancy { Discrepancy }
 import ./kind { Kind, Trailer }
 import ./layout { Layout }
-import ./soundness { is_sound_stream }
+import ./soundness { are_all_in_place, is_sound_stream }
 import ./tracker { Group, Tracker, accepts_just_the_sound, is_right_report }
 
 pub data Report {
@@ -57,6 +57,7 @@ pub fn Checker.push(edit self, kind: Kind) -> List<Group> {
   claim every group in result { group.is_rejected_or_balanced(@layout(), @stream()) }
   claim @groups() == (old self).groups() + result
   claim accepts_just_the_sound(@layout(), @stream(), @groups())
+  claim @discrepancies().is_empty() == are_all_in_place(@layout(), @stream())
   claim (old self).discrepancies().is_prefix_of(@discrepancies())
 
   @tracker.push(kind)

@@ -8,6 +8,7 @@ import ./checker { Checker }
 import ./discrepancy { Discrepancy }
 import ./kind { Kind, Trailer }
 import ./layout { Layout }
+import ./soundness { are_all_in_place }
 
 pub type WriteError =
   // A receiver would find this. Its position is in the output.
@@ -42,6 +43,11 @@ pub spec fn Writer.has_read_back(self, before: Writer<Record>, output: [Record])
     and @checker.stream() == before.checker.stream() + output.map(record => @classify(record))
 }
 
+// For claims: whether nothing is wrong with the records that it has read back so far.
+pub spec fn Writer.is_sound_so_far(self) -> Bool {
+  are_all_in_place(@checker.layout(), @checker.stream())
+}
+
 // make_trailer is given the group's header too, since trailers often repeat some of its fields. It
 // returns none if a figure doesn't fit the format.
 pub fn Writer.new(
@@ -55,7 +61,7 @@ pub fn Writer.new(
 // Returns what to send next, which is any trailers that are due and then the record itself. That
 // may be a trailer, but only if it's correct, since replacing a wrong one would hide the damage.
 pub fn Writer.write(edit self, take record: Record) -> List<Record> fails WriteError {
-  claim if succeeds { @has_read_back(old self, result) }
+  claim if succeeds { @has_read_back(old self, result) and @is_sound_so_far() }
 
   kind = @classify(record)
   staying_open = match kind {
@@ -76,6 +82,8 @@ pub fn Writer.end_group(edit self) -> Record? fails WriteError {
   claim if succeeds {
     @has_read_back(old self, if result is some(record) { [record] } else { [] })
   }
+
+  claim if succeeds and result is not none { @is_sound_so_far() }
 
   if @error is some(error) { fail error }
   due = try @checker.due_trailer()
