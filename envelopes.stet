@@ -11,7 +11,7 @@ import ./layout
 import ./sequence
 import ./soundness
 import ./tracker
-import ./writer
+import ./writer { without_trailers }
 
 pub type Amount = amount.Amount
 pub type Layout = layout.Layout
@@ -72,11 +72,18 @@ pub fn add_trailers<Record: Owned + Copy>(
   take make_trailer: fn(Record, Trailer) -> Record?,
 ) -> List<Record> fails WriteError {
   claim if succeeds { soundness.is_sound_stream(layout, result.map(old classify)) }
+  claim if succeeds {
+    identical(without_trailers(result, old classify), without_trailers(records, old classify))
+  }
 
   var stream = Writer<Record>.new(layout, classify, make_trailer), output = List<Record>()
   spec fresh = stream
-  for record in records {
+  for at, record in records {
     invariant stream.has_read_back(fresh, output)
+    invariant identical(
+      without_trailers(output, old classify),
+      without_trailers(records[..at], old classify),
+    )
 
     output.append(stream.write(record))
   }

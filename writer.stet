@@ -48,6 +48,14 @@ pub spec fn Writer.is_sound_so_far(self) -> Bool {
   are_all_in_place(@checker.layout(), @checker.stream())
 }
 
+// For claims: the records that aren't trailers, in their order.
+pub spec fn without_trailers<Record: Exact>(
+  records: [Record],
+  classify: fn(Record) -> Kind,
+) -> [Record] {
+  records.filter(record => classify(record) is not :trailer(_))
+}
+
 // make_trailer is given the group's header too, since trailers often repeat some of its fields. It
 // returns none if a figure doesn't fit the format.
 pub fn Writer.new(
@@ -62,6 +70,9 @@ pub fn Writer.new(
 // may be a trailer, but only if it's correct, since replacing a wrong one would hide the damage.
 pub fn Writer.write(edit self, take record: Record) -> List<Record> fails WriteError {
   claim if succeeds { @has_read_back(old self, result) and @is_sound_so_far() }
+  claim if succeeds {
+    identical(without_trailers(result, @classify), without_trailers([old record], @classify))
+  }
 
   kind = @classify(record)
   staying_open = match kind {
@@ -84,6 +95,7 @@ pub fn Writer.end_group(edit self) -> Record? fails WriteError {
   }
 
   claim if succeeds and result is not none { @is_sound_so_far() }
+  claim if succeeds and result is some(record) { @classify(record) is :trailer(_) }
 
   if @error is some(error) { fail error }
   due = try @checker.due_trailer()
@@ -104,6 +116,7 @@ pub fn Writer.finish(take self) -> List<Record> fails WriteError {
 
 fn Writer.end_groups(edit self, staying_open: Int) -> List<Record> fails WriteError {
   claim if succeeds { @has_read_back(old self, result) }
+  claim if succeeds { without_trailers(result, @classify).size == 0 }
 
   if @error is some(error) { fail error }
 
