@@ -1,4 +1,4 @@
-import envelopes { Amount, Checker, Control, Level }
+import envelopes { Amount, Checker, Control, Level, Trailer }
 import ./sample { check, classify, layout_of, levels, messages, verdicts }
 
 test "a sound file is accepted at every level" {
@@ -78,4 +78,14 @@ test "totals are exact beyond an Int and down to the 18th place, and a hash keep
   file: List<Level> = [Level { name: "file", controls }]
   expect check("{body}; /file sum={sum} short=-16.000000000000000001 long={sum}", file).is_clean()
   expect messages(check("{body}; /file sum=0 short=-16 long={sum}", file)).size == 2
+}
+
+test "a total is found by its whole name" {
+  controls: List<Control> = [Control("debits", :details), Control("debit", :sum("pay"))]
+  group = check("file; pay 5; /file debits=1 debit=5", [Level { name: "file", controls }]).groups[0]
+  trailer = Trailer { level: "file", figures: group.totals }
+
+  (name, value) = each(("debits", "1"), ("debit", "5"), ("deb", ""), ("debits2", ""))
+  expect group.total(name) == Amount.read(value)
+  expect trailer.figure(name) == Amount.read(value)
 }
