@@ -120,21 +120,24 @@ These hold for every layout and every stream of classified records that's given 
 - A group is never charged with a discrepancy from a position before its `start` or after its `end`.
 - A group that has a header has that header's number, and the exact totals of its records, even if it's rejected or has lost its trailer. One without a header has no number.
 - Each record that isn't filler is in a group, or is at the position of a discrepancy.
-- No group is reported twice, and `accepted` and `rejected` give just the report's groups of that level and verdict.
+- No group is empty or reported twice, and `accepted` and `rejected` give just the report's groups of that level and verdict, once each.
+
+For the same classifiers, if `add_trailers` succeeds, it returns the records that it was given, once each and in order, apart from trailers. So does `writer.write`.
 
 The proofs start from what your classifier returns, so they don't cover it, or reading an `Amount` from text. They are about calls that return, and don't rule out a panic.
 
 ## What's checked at run time
-The writer reads back each record that it's about to return, including the trailers that your function makes, and fails if that finds a discrepancy. So a total that was cut to fit its field isn't sent. For the same classifiers, it's proved that no record skips that check, and so that what `add_trailers` returns is a sound stream.
+The writer reads back each record that it's about to return, including the trailers that your function makes, and fails if that finds a discrepancy. So a total that was cut to fit its field isn't sent. For the same classifiers, it's proved that no record skips that check. So a `Writer` never returns a record that would get a discrepancy, and what `add_trailers` returns is a sound stream.
 
 Some indexes and counts in the checker's and the writer's own state are also checked as they run.
 
 ## What's only tested
 - Which discrepancies a damaged stream gets: their kinds, contents, owners and order, and the exact position of each.
 - Which rejected groups are listed, where each starts and ends, and the totals of one that has lost its header.
-- That the writer succeeds on sound input, keeps the records that it's given, and adds only the trailers that are due.
+- That the writer succeeds on sound input, keeps the trailers that it's given, and adds only the trailers that are due.
 - That `Layout` accepts the levels that make sense, and refuses the rest.
-- Reading and printing amounts, and the wording of messages.
+- Reading, converting and printing amounts, finding a figure by its name, and the wording of messages.
 - That a million records go through, and that nothing panics.
+- That the example above pays each batch once (test/readme.sh).
 
 The first three are tested on generated layouts, which have every measure and option, with sound and damaged streams. Each whole report is compared with that of a slow, plain reader (tests/reference.tests).
