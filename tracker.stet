@@ -133,8 +133,6 @@ pub fn Tracker.push(edit self, kind: Kind) -> List<Group> {
   claim only_added_at(old @position, old @discrepancies, @discrepancies)
 
   @receive(kind)
-  spec before = self
-  prove before.innermost_records() == (old self).innermost_records()
   closed = match kind {
     :header(header) => @push_header(header)
     :trailer(trailer) => @push_trailer(trailer)
@@ -158,10 +156,6 @@ fn Tracker.receive(edit self, kind: Kind) {
   proved require @stream.size == @position and @is_caught_up()
 
   claim @stream == old @stream + [kind] and @is_starting_on(kind)
-
-  prove every group in @closed { group.describes(@layout, @stream + [kind]) } by {
-    group.describes_longer(@layout, @stream, kind)
-  }
 
   prove every depth, group in @open {
     if depth + 1 < @layout.levels.size {

@@ -182,12 +182,6 @@ spec fn is_step(before: Tracker, kind: Kind, after: Tracker, closed: [Group]) ->
     and after.has_placed(before, kind, closed)
 }
 
-proof fn Group.describes_longer(self, layout: Layout, stream: [Kind], next: Kind) {
-  require @describes(layout, stream)
-
-  claim @describes(layout, stream + [next])
-}
-
 proof fn numbers_skip(run: Run, level: Level, stream: [Kind], start: Int, end: Int) {
   about has_numbers(run, level, stream, start, end)
 
