@@ -5,6 +5,8 @@
 - **Does damage that's "reported to" an enclosing group reject it?** Yes, even if that group's own trailer agrees with its records.
 - **Is a sound group accepted inside a rejected one?** Yes, even if the outer header or trailer is lost, since either loss can be caused by damage in a sibling.
 - **Is an empty stream clean?** No. A transfer that delivered nothing shouldn't pass for a good one.
+- **What if a report is asked for a level that the layout lacks?** `accepted` and `rejected` return nothing, so a misspelled `rejected("bacth")` looks like good news. The alternative is to fail.
+- **Is an amount wrong if no group around its record adds it up?** No, as long as some level has a control for its name. So an amount in a file's header goes unchecked if only batches sum it. The alternative is a discrepancy.
 
 ## Rules that must always hold
 1. A group is accepted only if every count and sum in its trailer is exactly what its records add up to. Nothing is rounded, and nothing overflows.
@@ -12,7 +14,7 @@
 3. A sound group is accepted, whatever damage comes before or after it.
 4. Damage inside a group is reported to every group around it, and to the stream.
 5. No record goes missing: each one that isn't filler is in a group or is named by a discrepancy.
-6. What the package writes, it would accept.
+6. What the package writes, it would accept, and it has each record that the writer was given, once and in order.
 
 ## Other rules
 - A header ends any open group of its own level or further in, and a trailer ends any further in. Those are rejected for their missing trailers.
