@@ -1,12 +1,7 @@
 # Notes
 
 ## Open questions about the spec
-- **Who is to blame for a gap or a repeat in sequence numbers?** The enclosing group, or the stream for the outermost level. Blaming the later group would let one garbled number reject a sound sibling, which the spec forbids. So a batch that is sent twice is accepted twice, and a caller that pays every accepted batch pays it twice. The report doesn't name every repeat, so README.md tells callers to keep track themselves. The alternative is to reject a group whose number an accepted sibling already has, which needs an exception in the spec.
-- **Does damage that's "reported to" an enclosing group reject it?** Yes, even if that group's own trailer agrees with its records.
-- **Is a sound group accepted inside a rejected one?** Yes, even if the outer header or trailer is lost, since either loss can be caused by damage in a sibling.
-- **Is an empty stream clean?** No. A transfer that delivered nothing shouldn't pass for a good one.
-- **What if a report is asked for a level that the layout lacks?** `accepted` and `rejected` return nothing, so a misspelled `rejected("bacth")` looks like good news. The alternative is to fail.
-- **Is an amount wrong if no group around its record adds it up?** No, as long as some level has a control for its name. So an amount in a file's header goes unchecked if only batches sum it. The alternative is a discrepancy.
+None.
 
 ## Rules that must always hold
 1. A group is accepted only if every count and sum in its trailer is exactly what its records add up to. Nothing is rounded, and nothing overflows.
@@ -15,8 +10,20 @@
 4. Damage inside a group is reported to every group around it, and to the stream.
 5. No record goes missing: each one that isn't filler is in a group or is named by a discrepancy.
 6. What the package writes, it would accept, and it has each record that the writer was given, once and in order.
+7. An empty list of accepted or rejected groups never comes from a name that the layout lacks.
+8. For a level that the layout has, those lists are just the report's groups of that level and verdict, once each.
+9. Once a Writer has failed, every later call fails with the same error.
 
 ## Other rules
+The owner has decided these:
+- `accepted` and `rejected` fail for a level that the layout lacks, with a message that gives the name. Names match whole, and case matters. The layout alone decides, whatever the stream held.
+- A gap or a repeat in sequence numbers is charged to the enclosing group, or to the stream. The spec's rule on siblings has no exception, so a batch that's sent twice is accepted twice.
+- Damage that's reported to an enclosing group rejects it, even if that group's own trailer agrees with its records.
+- A sound group is accepted inside a rejected one, even if the outer header or trailer is lost.
+- An empty stream isn't clean.
+- An amount that no group around its record adds up is no discrepancy, so long as some level has a control for its name. The format states no total for it, so the sender did nothing wrong.
+
+The rest:
 - A header ends any open group of its own level or further in, and a trailer ends any further in. Those are rejected for their missing trailers.
 - A record that needs a group which isn't open starts one, and that group is rejected for its missing header.
 - An unreadable record is charged to the innermost open group, or else to the stream. It counts as a record, but not as a detail.
