@@ -56,6 +56,9 @@ fn main() {
   // H,3 D,7 T,3,7.00
   for batch in batches_to_pay(report) { Console.print(lines[batch.start..batch.end].join(" ")) }
 
+  // the layout has no level named bacth
+  _ = report.rejected("bacth") catch error { Console.print("{error}") }
+
   // H,7 D,1.25 D,2 T,7,3.25
   outgoing: List<Text> = ["H,7", "D,1.25", "D,2"]
   Console.print(envelopes.add_trailers(layout, outgoing, classify, make_trailer).join(" "))
@@ -65,6 +68,8 @@ fn main() {
 demo/main.stet checks and writes batches inside a file, and tests/formats.tests describes X12 and NACHA.
 
 A group is accepted if it has its header and trailer, and no discrepancy at any depth. A rejected group doesn't affect its siblings, but it rejects every group around it. `report.is_clean()` says that the whole stream has no discrepancy.
+
+`report.accepted(level)` and `report.rejected(level)` list a level's groups. They fail with `UnknownLevel` if the layout has no level of that name, so a misspelling can't pass for good news. Names match whole, and case matters. The layout alone decides: a level that it has, with no group of that verdict, gives an empty list.
 
 **A batch that's sent twice is accepted twice,** since a gap or a repeat in sequence numbers is charged to the enclosing group, or to the stream at the outermost level. So keep track of the batches that you've acted on, as `batches_to_pay` does. If their numbers start again in each file, tell them apart by a field of the file's header too.
 
@@ -120,7 +125,8 @@ These hold for every layout and every stream of classified records that's given 
 - A group is never charged with a discrepancy from a position before its `start` or after its `end`.
 - A group that has a header has that header's number, and the exact totals of its records, even if it's rejected or has lost its trailer. One without a header has no number.
 - Each record that isn't filler is in a group, or is at the position of a discrepancy.
-- No group is empty or reported twice, and `accepted` and `rejected` give just the report's groups of that level and verdict, once each.
+- No group is empty or reported twice.
+- `accepted` and `rejected` fail if the layout lacks the level, with an error that holds the name. Otherwise they give just the report's groups of that level and verdict, once each.
 
 For the same classifiers, if `add_trailers` succeeds, it returns the records that it was given, once each and in order, apart from trailers. So does `writer.write`.
 

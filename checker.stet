@@ -11,25 +11,42 @@ pub data Report {
   groups: List<Group>,
   // All of the stream's, in the order that they were found.
   discrepancies: List<Discrepancy>,
+  // The layout's, from the outermost in, whether or not the stream had groups of them.
+  level_names: List<Text>,
+}
+
+// A report was asked for a level that its layout lacks. An empty list would look like good news.
+pub data UnknownLevel { name: Text }
+
+pub UnknownLevel is Shown {
+  fn text(self) -> LogLine { "the layout has no level named {@name}" }
 }
 
 pub fn Report.is_clean(self) -> Bool { @discrepancies.is_empty() }
 
-pub fn Report.accepted(self, level: Str) -> List<Group> {
-  claim every group: Group {
-    copies(result, group)
-      == if group.level == level and group.is_accepted() { copies(@groups, group) } else { 0 }
+pub fn Report.accepted(self, level: Str) -> List<Group> fails UnknownLevel {
+  claim if @level_names.has(level) { succeeds } else { fails UnknownLevel { name: level } }
+  claim if succeeds {
+    every group: Group {
+      copies(result, group)
+        == if group.level == level and group.is_accepted() { copies(@groups, group) } else { 0 }
+    }
   }
 
+  if not @level_names.has(level) { fail UnknownLevel { name: level } }
   @groups.filter(group => group.level == level and group.is_accepted())
 }
 
-pub fn Report.rejected(self, level: Str) -> List<Group> {
-  claim every group: Group {
-    copies(result, group)
-      == if group.level == level and not group.is_accepted() { copies(@groups, group) } else { 0 }
+pub fn Report.rejected(self, level: Str) -> List<Group> fails UnknownLevel {
+  claim if @level_names.has(level) { succeeds } else { fails UnknownLevel { name: level } }
+  claim if succeeds {
+    every group: Group {
+      copies(result, group)
+        == if group.level == level and not group.is_accepted() { copies(@groups, group) } else { 0 }
+    }
   }
 
+  if not @level_names.has(level) { fail UnknownLevel { name: level } }
   @groups.filter(group => group.level == level and not group.is_accepted())
 }
 
@@ -83,8 +100,10 @@ pub fn Checker.finish(take self) -> Report {
   )
   claim result.is_clean() == is_sound_stream((old self).layout(), (old self).stream())
   claim (old self).discrepancies().is_prefix_of(result.discrepancies)
+  claim result.level_names == (old self).layout().levels.map(level => level.name)
 
   var tracker = take @tracker
   groups = tracker.finish()
-  Report { groups, discrepancies: tracker.discrepancies }
+  level_names = tracker.layout.levels.map(level => level.name)
+  Report { groups, discrepancies: tracker.discrepancies, level_names }
 }

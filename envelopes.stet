@@ -34,6 +34,7 @@ pub type Owner = discrepancy.Owner
 pub type Checker = checker.Checker
 pub type Group = tracker.Group
 pub type Report = checker.Report
+pub type UnknownLevel = checker.UnknownLevel
 pub type Writer<Record: Owned + Copy> = writer.Writer<Record>
 pub type WriteError = writer.WriteError
 
@@ -49,6 +50,7 @@ pub fn check<Record>(
 
   claim tracker.is_right_report(layout, records.map(classify), result.groups, result.discrepancies)
   claim result.is_clean() == soundness.is_sound_stream(layout, records.map(classify))
+  claim result.level_names == layout.levels.map(level => level.name)
 
   var stream = Checker(layout), groups = List<Group>()
   for at, record in records {
@@ -60,7 +62,7 @@ pub fn check<Record>(
   }
 
   ending = stream.finish()
-  Report { groups: groups + ending.groups, discrepancies: ending.discrepancies }
+  Report { ..ending, groups: groups + ending.groups }
 }
 
 // Returns the records with a correct trailer at the end of each group. It takes named functions, as

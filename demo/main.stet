@@ -71,6 +71,7 @@ fn main() {
   report = envelopes.check(layout, lines, classify)
   for discrepancy in report.discrepancies { Console.print("{discrepancy}") }
 
+  // A misspelled level would fail here and end the program, before an empty file was written.
   var outgoing: List<Text> = ["FH,ACME"]
   for batch in report.accepted("batch") { outgoing.extend(lines[batch.start..batch.end]) }
 

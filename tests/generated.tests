@@ -4,7 +4,7 @@ import envelopes { Amount, Control, Figure, Header, Kind, Level, Measure, Number
 import random { Rng }
 import ./reference { holds_details, summed_names, totals_of }
 
-const level_names: List<Text> = ["file", "batch", "box", "bag"]
+pub const level_names: List<Text> = ["file", "batch", "box", "bag"]
 const amount_names: List<Text> = ["debit", "credit", "account"]
 
 fn pick<T: Copy>(edit rng: Rng, choices: [T]) -> T { choices[rng.below(choices.size)] }

@@ -1,8 +1,8 @@
 // Compares whole reports with the reference reader's, on generated layouts and streams.
 
-import envelopes { Checker, Group, Kind, Level, Report }
+import envelopes { Checker, Group, Kind, Level, Report, UnknownLevel }
 import random
-import ./generated { any_levels, any_record, damage, sound_group, sound_stream }
+import ./generated { any_levels, any_record, damage, level_names, sound_group, sound_stream }
 import ./reference { Verdict, expected_report }
 import ./sample { layout_of }
 
@@ -34,6 +34,12 @@ fn expect_agreement(levels: List<Level>, records: List<Kind>) {
       == groups.filter(group => group.discrepancies.is_empty())
     expect report.rejected(level.name).map(verdict_of)
       == groups.filter(group => not group.discrepancies.is_empty())
+  }
+
+  // Damaged records name these too.
+  for name in level_names[levels.size..] {
+    expect report.accepted(name) fails UnknownLevel { .. }
+    expect report.rejected(name) fails UnknownLevel { .. }
   }
 }
 
