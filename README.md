@@ -107,6 +107,8 @@ An `Amount` has any size and up to 18 decimal places, and is never rounded. Make
 | `writer.end_group()` | Ends the innermost group now, and returns its trailer |
 | `writer.finish()` | Returns the remaining trailers |
 
+Once a Writer's call has failed, every later call fails with the same error, since the output is incomplete. Make `finish` the last call, whether or not it fails. It takes the writer, so a variable that you use afterward holds a copy from before that call.
+
 Memory only grows with the discrepancies, and with the sequence numbers of a `:unique` level.
 
 ## What's proved
@@ -128,7 +130,7 @@ These hold for every layout and every stream of classified records that's given 
 - No group is empty or reported twice.
 - `accepted` and `rejected` fail if the layout lacks the level, with an error that holds the name. Otherwise they give just the report's groups of that level and verdict, once each.
 
-For the same classifiers, if `add_trailers` succeeds, it returns the records that it was given, once each and in order, apart from trailers. So does `writer.write`.
+For the same classifiers, if `add_trailers` succeeds, it returns the records that it was given, once each and in order, apart from trailers. So does `writer.write`. And once `write` or `end_group` has failed, every later `write`, `end_group` or `finish` fails with the same error.
 
 The proofs start from what your classifier returns, so they don't cover it, or reading an `Amount` from text. They are about calls that return, and don't rule out a panic.
 

@@ -35,6 +35,11 @@ pub type Writer<Record: Owned + Copy> {
   headers: List<Record>,
   error: WriteError?,
 }
+  // Each failure is kept, and a writer that has one keeps it and fails with it.
+  claim every pub method {
+    (if fails WriteError(error) { @error == error })
+      and (if old @error is some(first) { fails WriteError(first) })
+  }
 
 // For claims: whether this is `before`, after it has read back just these records.
 pub spec fn Writer.has_read_back(self, before: Writer<Record>, output: [Record]) -> Bool {
@@ -108,6 +113,8 @@ pub fn Writer.end_group(edit self) -> Record? fails WriteError {
 
 // Returns the trailers of the groups that are still open.
 pub fn Writer.finish(take self) -> List<Record> fails WriteError {
+  claim if (old self).error is some(first) { fails WriteError(first) }
+
   var writer = take self
   output = writer.end_groups(0)
   if writer.checker.finish().discrepancies.first() is some(found) { fail :rejected(found) }

@@ -1,4 +1,4 @@
-// The layout and classifier of the example in README.md.
+// The layout, classifier and trailer maker of the example in README.md.
 
 import envelopes { Amount, Control, Figure, Header, Kind, Layout, Level, Trailer }
 import ./sample { layout_of }
@@ -22,4 +22,8 @@ fn parse(line: Str) -> Kind? {
     })
     else => none
   }
+}
+
+pub fn make_trailer(_header: Text, trailer: Trailer) -> Text? {
+  "T,{try trailer.sequence},{try trailer.figure("total")?.to_fixed(2)}"
 }
