@@ -75,6 +75,8 @@ A group is accepted if it has its header and trailer, and no discrepancy at any 
 
 Don't rely on `:out_of_sequence` to find the repeats. Unless the level is `:unique`, it names only the header where the order breaks, so in 2, 3, 2, 3 it misses the second 3. And it never compares the batches of two files, so it may say nothing when a transfer is cut off and starts again.
 
+**An amount that no group around its record adds up goes unchecked, even in a clean stream.** If only batches sum "amount", then one in a file's header, or in a detail that stands directly in the file, is in no total, and could be changed without a discrepancy. An amount's name is only reported if no level at all has a control for it.
+
 | A control's measure | What the trailer has to state |
 |-|-|
 | `:details` | The number of detail records, at any depth |

@@ -1,4 +1,4 @@
-import envelopes { Amount, Checker, Control, Level, Trailer }
+import envelopes { Amount, Checker, Control, Figure, Header, Kind, Level, Trailer }
 import ./sample { check, classify, layout_of, levels, messages, verdicts }
 
 test "a sound file is accepted at every level" {
@@ -56,6 +56,28 @@ test "an amount that the layout lacks is charged to its header's own group" {
   expect verdicts(report) == "!batch 1..3, !file 0..4"
   expect messages(report)
     == ["record 2, in the batch from record 2: no control adds up the amount fee"]
+}
+
+test "an amount that no group around it adds up goes unchecked" {
+  only_batches_sum: List<Level> = [
+    Level { name: "file", controls: [Control("batches", :groups("batch"))], allows_details: true },
+    Level { name: "batch", controls: [Control("total", :sum("amount"))] },
+  ]
+
+  one = Amount.of_int(1)
+  records: List<Kind> = [
+    :header(Header { level: "file", amounts: [Figure("amount", Amount.of_int(500))] }),
+    :detail([Figure("amount", Amount.of_int(900))]),
+    :header(Header { level: "batch" }),
+    :detail([Figure("amount", one)]),
+    :trailer(Trailer { level: "batch", figures: [Figure("total", one)] }),
+    :trailer(Trailer { level: "file", figures: [Figure("batches", one)] }),
+  ]
+
+  report = envelopes.check(layout_of(only_batches_sum), records, record => record)
+  expect report.is_clean()
+  expect verdicts(report) == "batch 2..5, file 0..6"
+  expect report.accepted("batch")[0].total("total") == one
 }
 
 test "a batch's verdict comes with its trailer, before the stream ends" {
