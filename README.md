@@ -94,7 +94,9 @@ Don't rely on `:out_of_sequence` to find the repeats. Unless the level is `:uniq
 
 Classify padding and comments as `:filler`, which is never counted. No level can be skipped, so a format with an optional level needs a layout for each form.
 
-An `Amount` has any size and up to 18 decimal places, and is never rounded. Make one with `Amount.read("12.50")`, `Amount.read_units("0001250", 2)`, `Amount.of_int(3)` or `Amount.of(price)` for a Decimal. `to_fixed(2)` and `to_units(2)` convert back, and return none if they'd have to round.
+An `Amount` has up to 18 decimal places, never overflows and is never rounded. Make one with `Amount.read("12.50")`, `Amount.read_units("0001250", 2)`, `Amount.of_int(3)` or `Amount.of(price)` for a Decimal. `to_fixed(2)` and `to_units(2)` convert back, and return none if they'd have to round.
+
+Reading one has a limit of 5,000 digits by default, and returns none for more. `read` counts the digits before the point, and `read_units` counts them all, leading zeros included. To lower the limit, pass `max_digits`, as in `Amount.read(field, max_digits: 20)` or `Amount.read_units(field, 2, max_digits: 20)`, and leave room for a trailer's totals. That's worth doing for files from others, since one long amount makes the later groups cost more memory. After a single amount of 5,000 digits, checking 200,000 small batches as a list took 492 MB instead of 97 MB.
 
 ## Streams
 `check` and `add_trailers` take a whole list. For data that comes a record at a time, or a classifier that needs state, use these.

@@ -31,6 +31,18 @@ test "the caller can change the limit on digits" {
   expect Amount.read_units("123", 2, max_digits: 2) is none
 }
 
+test "the limit counts the digits before the point, with leading zeros but not the sign" {
+  expect Amount.read("-123.4567", max_digits: 3) == number("-123.4567")
+  expect Amount.read(each("1234", "0123"), max_digits: 3) is none
+}
+
+test "the limit counts every digit of a field whose point is implied" {
+  expect Amount.read_units("9".repeat(5000), 2) is not none
+  expect Amount.read_units("9".repeat(5001), 2) is none
+  expect Amount.read_units("-123", 2, max_digits: 3) == number("-1.23")
+  expect Amount.read_units("0123", 2, max_digits: 3) is none
+}
+
 test "a point can be implied" {
   expect Amount.read_units("0001250", 2) == number("12.5")
   expect Amount.read_units("-5", 3) == number("-0.005")
