@@ -1,7 +1,7 @@
 # Notes
 
 ## Open questions about the spec
-None.
+1. Should an amount in an envelope's header go out only once? A split sends the header as received whenever a unit under it passes, and only units have keys. So if `F,7,100.00` is resent with one corrected batch, the 100.00 goes out again, and counts as passed in both calls. That's harmless for an opening balance, and not for a fee. README.md warns of it.
 
 ## Rules that must always hold
 1. A group is accepted only if every count and sum in its trailer is exactly what its records add up to. Nothing is rounded, and nothing overflows.
@@ -13,11 +13,14 @@ None.
 7. An empty list of accepted or rejected groups never comes from a name that the layout lacks.
 8. For a level that the layout has, those lists are just the report's groups of that level and verdict, once each.
 9. Once a Writer has failed, every later call fails with the same error.
+10. A split passes no rejected unit, and no key twice, in one call or across calls that are given the earlier keys.
+11. What a split sends out, if anything, checks clean.
+12. A split's passed and held totals add up to exactly what was received, in details and in each sum.
 
 ## Other rules
 The owner has decided these:
 - `accepted` and `rejected` fail for a level that the layout lacks, with a message that gives the name. Names match whole, and case matters. The layout alone decides, whatever the stream held.
-- A gap or a repeat in sequence numbers is charged to the enclosing group, or to the stream. The spec's rule on siblings has no exception, so a batch that's sent twice is accepted twice.
+- A gap or a repeat in sequence numbers is charged to the enclosing group, or to the stream. The spec's rule on siblings has no exception, so a batch that's sent twice is accepted twice. A split holds the repeat, and changes no verdict.
 - Damage that's reported to an enclosing group rejects it, even if that group's own trailer agrees with its records.
 - A sound group is accepted inside a rejected one, even if the outer header or trailer is lost.
 - An empty stream isn't clean.
@@ -35,3 +38,7 @@ The rest:
 - A sequence number is compared with the last one that a sibling's header had, right or wrong, or on a `:unique` level with all of theirs. Siblings of different parents are never compared.
 - The writer keeps a trailer that it's given if it's correct, and fails if it isn't. It never renumbers a header.
 - The writer puts a trailer just before the next header or outer trailer, so filler that comes first ends up inside the group.
+- In a split, an envelope's trailer that lacks a number which it has to repeat is a number mismatch, as in a check, so it makes a bad envelope.
+- Each stray is listed on its own, even beside another. A header or trailer of a level that the layout lacks is a stray if it's outside every unit.
+- A split's sums include the amounts that only a hash total adds up, with all their digits. An amount that no control adds up is in neither sum.
+- A split only asks for the key of a unit that isn't rejected and has no bad envelope.
