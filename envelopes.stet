@@ -9,6 +9,7 @@ import ./discrepancy
 import ./kind
 import ./layout
 import ./sequence
+import ./sorting
 import ./soundness
 import ./tracker
 import ./writer { without_trailers }
@@ -37,6 +38,19 @@ pub type Report = checker.Report
 pub type UnknownLevel = checker.UnknownLevel
 pub type Writer<Record: Owned + Copy> = writer.Writer<Record>
 pub type WriteError = writer.WriteError
+pub type Held = sorting.Held
+pub type HoldReason = sorting.HoldReason
+
+// A unit that goes out. Its records are those at start..end of the input.
+pub data Passed { start: Size, end: Size, key: Text }
+
+pub data Split {
+  // The report on the input, just as `check` gives it.
+  report: Report,
+  // These two are in the input's order.
+  passed: List<Passed>,
+  held: List<Held>,
+}
 
 // Checks a whole stream. A group's records are then `records[group.start..group.end]`.
 pub fn check<Record>(
@@ -91,4 +105,27 @@ pub fn add_trailers<Record: Owned + Copy>(
   }
 
   output + stream.finish()
+}
+
+// Passes on the sound groups of one level, once each, and accounts for the rest. Those groups are
+// the units, and the groups around them are their envelopes.
+//
+// key_of is given the headers of a unit's envelopes and then its own, as they were received. Store
+// the key of each unit that passes, and give it to later calls among the earlier_keys.
+pub fn split<Record: Owned + Copy>(
+  layout: Layout,
+  records: [Record],
+  take classify: fn(Record) -> Kind,
+  level: Str,
+  key_of: pure fn([Record]) -> Text,
+  earlier_keys: Set<Text>,
+) -> Split fails UnknownLevel {
+  depth = layout.depth_of(level) else fail UnknownLevel { name: level }
+  report = check(layout, records, classify)
+  sorted = sorting.sort(layout, records, classify, report, depth, key_of, earlier_keys)
+  passed = sorted.passing.map(unit => {
+    Passed { start: unit.span.start, end: unit.span.end, key: unit.key }
+  })
+
+  Split { report, passed, held: sorted.held }
 }

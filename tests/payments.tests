@@ -1,0 +1,100 @@
+// A text format for the tests of `split`, with files around batches. Its records look like these:
+//
+//     F,7  H,1  D,5.00  T,1,5.00  E,7,1,5.00  #
+//
+// A header may carry an amount, as in F,7,100.00. An amount that ends in ? has a name that no
+// control adds up. A number may be left blank, and X is the header of a level that the layout
+// lacks.
+
+import envelopes { Amount, Control, Figure, Header, Kind, Layout, Level, Numbering, Split, Trailer }
+import ./sample { layout_of }
+
+pub data Format {
+  files: Numbering = :unchecked,
+  batches: Numbering = :consecutive,
+  files_allow_details: Bool = false,
+}
+
+pub fn Format.layout(self) -> Layout {
+  total = Control("total", :sum("amount"))
+  layout_of([
+    Level {
+      name: "file",
+      controls: [Control("batches", :groups("batch")), total],
+      numbering: @files,
+      allows_details: @files_allow_details,
+    },
+    Level { name: "batch", controls: [total], numbering: @batches },
+  ])
+}
+
+pub fn classify(line: Text) -> Kind { parse(line) else :unreadable(line) }
+
+fn parse(line: Str) -> Kind? {
+  match line.split(',').list() {
+    ["#"] => :filler
+    ["X"] => :header(Header { level: "crate" })
+    ["F", number] => :header(Header { level: "file", sequence: number.to_int() })
+    ["F", number, field] =>
+      :header(Header { level: "file", sequence: number.to_int(), amounts: [try amount(field)] })
+    ["H", number] => :header(Header { level: "batch", sequence: number.to_int() })
+    ["D", field] => :detail([try amount(field)])
+    ["T", number, total] => :trailer(Trailer {
+      level: "batch",
+      sequence: number.to_int(),
+      figures: [try figure("total", total)],
+    })
+    ["E", number, batches, total] => :trailer(Trailer {
+      level: "file",
+      sequence: number.to_int(),
+      figures: [try figure("batches", batches), try figure("total", total)],
+    })
+    else => none
+  }
+}
+
+fn amount(field: Str) -> Figure? {
+  if field.strip_suffix("?") is some(rest) {
+    figure("other", rest)
+  } else {
+    figure("amount", field)
+  }
+}
+
+fn figure(name: Str, field: Str) -> Figure? { Figure(name, try Amount.read(field)) }
+
+pub fn key_of(headers: [Text]) -> Text {
+  headers
+    .map(header => header.split(',').get(1) else panic("a header has a number field"))
+    .join("/")
+}
+
+pub fn lines(records: Str) -> List<Text> { records.words().map(word => "{word}") }
+
+// Splits records that are separated by spaces.
+pub fn split(
+  records: Str,
+  format: Format = Format {},
+  keys: Str = "",
+  level: Str = "batch",
+) -> Split {
+  envelopes.split(format.layout(), lines(records), classify, level, key_of, Set.of(lines(keys)))
+}
+
+// These two count records from 1, and name the first and last of each place.
+pub fn passed(parts: Split) -> Text {
+  parts.passed.map(unit => "{unit.start + 1}-{unit.end} {unit.key}").join(", ")
+}
+
+pub fn held(parts: Split) -> Text {
+  parts.held
+    .map(
+      it => "{it.start + 1}-{it.end} " + match it.reason {
+        :rejected => "rejected"
+        :bad_envelope => "bad envelope"
+        :repeat(key) => "repeat of {key}"
+        :stray => "stray"
+      }
+    )
+    .join(", ")
+}
