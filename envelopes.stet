@@ -8,6 +8,7 @@ import ./checker
 import ./discrepancy
 import ./kind
 import ./layout
+import ./outgoing { Plan }
 import ./sequence
 import ./sorting
 import ./soundness
@@ -40,11 +41,11 @@ pub type Writer<Record: Owned + Copy> = writer.Writer<Record>
 pub type WriteError = writer.WriteError
 pub type Held = sorting.Held
 pub type HoldReason = sorting.HoldReason
+pub type Passed = outgoing.Passed
 
-// A unit that goes out. Its records are those at start..end of the input.
-pub data Passed { start: Size, end: Size, key: Text }
-
-pub data Split {
+pub data Split<Record: Owned + Copy> {
+  // What goes out: the passed units under their envelopes' headers, with new trailers for those.
+  records: List<Record>,
   // The report on the input, just as `check` gives it.
   report: Report,
   // These two are in the input's order.
@@ -116,16 +117,22 @@ pub fn split<Record: Owned + Copy>(
   layout: Layout,
   records: [Record],
   take classify: fn(Record) -> Kind,
+  take make_trailer: fn(Record, Trailer) -> Record?,
   level: Str,
   key_of: pure fn([Record]) -> Text,
   earlier_keys: Set<Text>,
-) -> Split fails UnknownLevel {
+) -> Split<Record> fails UnknownLevel | WriteError {
   depth = layout.depth_of(level) else fail UnknownLevel { name: level }
   report = check(layout, records, classify)
   sorted = sorting.sort(layout, records, classify, report, depth, key_of, earlier_keys)
-  passed = sorted.passing.map(unit => {
-    Passed { start: unit.span.start, end: unit.span.end, key: unit.key }
-  })
+  plan = Plan(records.size, sorted.passing)
+  sent = outgoing.gather(records, plan.fates)
 
-  Split { report, passed, held: sorted.held }
+  Split {
+    // A writer refuses an empty stream.
+    records: if sent.is_empty() { [] } else { add_trailers(layout, sent, classify, make_trailer) },
+    report,
+    passed: plan.passed,
+    held: sorted.held,
+  }
 }

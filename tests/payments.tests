@@ -63,6 +63,13 @@ fn amount(field: Str) -> Figure? {
 
 fn figure(name: Str, field: Str) -> Figure? { Figure(name, try Amount.read(field)) }
 
+pub fn make_trailer(_header: Text, trailer: Trailer) -> Text? {
+  number = trailer.sequence.map(sequence => "{sequence}") else ""
+  total = try trailer.figure("total")?.to_fixed(2)
+  if trailer.level == "batch" { return "T,{number},{total}" }
+  "E,{number},{try trailer.figure("batches")},{total}"
+}
+
 pub fn key_of(headers: [Text]) -> Text {
   headers
     .map(header => header.split(',').get(1) else panic("a header has a number field"))
@@ -77,16 +84,27 @@ pub fn split(
   format: Format = Format {},
   keys: Str = "",
   level: Str = "batch",
-) -> Split {
-  envelopes.split(format.layout(), lines(records), classify, level, key_of, Set.of(lines(keys)))
+) -> Split<Text> {
+  earlier_keys = Set.of(lines(keys))
+  envelopes.split(
+    format.layout(),
+    lines(records),
+    classify,
+    make_trailer,
+    level,
+    key_of,
+    earlier_keys,
+  )
 }
 
+pub fn out(parts: Split<Text>) -> Text { parts.records.join(" ") }
+
 // These two count records from 1, and name the first and last of each place.
-pub fn passed(parts: Split) -> Text {
+pub fn passed(parts: Split<Text>) -> Text {
   parts.passed.map(unit => "{unit.start + 1}-{unit.end} {unit.key}").join(", ")
 }
 
-pub fn held(parts: Split) -> Text {
+pub fn held(parts: Split<Text>) -> Text {
   parts.held
     .map(
       it => "{it.start + 1}-{it.end} " + match it.reason {
