@@ -42,6 +42,7 @@ pub type WriteError = writer.WriteError
 pub type Held = sorting.Held
 pub type HoldReason = sorting.HoldReason
 pub type Passed = outgoing.Passed
+pub type RenumberError = outgoing.RenumberError
 
 pub data Split<Record: Owned + Copy> {
   // What goes out: the passed units under their envelopes' headers, with new trailers for those.
@@ -113,6 +114,8 @@ pub fn add_trailers<Record: Owned + Copy>(
 //
 // key_of is given the headers of a unit's envelopes and then its own, as they were received. Store
 // the key of each unit that passes, and give it to later calls among the earlier_keys.
+//
+// renumber returns a header with a new number and no other change, or none to refuse.
 pub fn split<Record: Owned + Copy>(
   layout: Layout,
   records: [Record],
@@ -121,12 +124,13 @@ pub fn split<Record: Owned + Copy>(
   level: Str,
   key_of: pure fn([Record]) -> Text,
   earlier_keys: Set<Text>,
-) -> Split<Record> fails UnknownLevel | WriteError {
+  renumber: pure fn(Record, Int) -> Record?,
+) -> Split<Record> fails UnknownLevel | RenumberError | WriteError {
   depth = layout.depth_of(level) else fail UnknownLevel { name: level }
   report = check(layout, records, classify)
   sorted = sorting.sort(layout, records, classify, report, depth, key_of, earlier_keys)
-  plan = Plan(records.size, sorted.passing)
-  sent = outgoing.gather(records, plan.fates)
+  plan = Plan(layout.levels, records.size, sorted.passing)
+  sent = outgoing.gather(records, plan.fates, classify, renumber)
 
   Split {
     // A writer refuses an empty stream.

@@ -1,38 +1,117 @@
 // Works out what becomes of each record of a split, and gathers those that go out.
 
-import ./sorting { Unit }
+import ./discrepancy { Owner }
+import ./kind { Header, Kind }
+import ./layout { Level }
+import ./sequence { Siblings }
+import ./sorting { Span, Unit }
 
-// A unit that goes out. Its records are those at start..end of the input.
-pub data Passed { start: Size, end: Size, key: Text }
+// A unit that goes out. Its records are those at start..end of the input. The two numbers are the
+// same unless it was renumbered.
+pub data Passed { start: Size, end: Size, key: Text, old_sequence: Int?, new_sequence: Int? }
+
+// Each case names the group by its place in the input.
+pub type RenumberError =
+  // It needs a number past the largest Int.
+  | overflow(Owner)
+  // The user's function made no header with this number.
+  | refused(Owner, Int)
+  // What that function made isn't the old header with this number.
+  | misread(Owner, Int)
+
+pub RenumberError is Shown {
+  fn text(self) -> LogLine {
+    match self {
+      :overflow(group) => "{describe(group)} needs a new number, but that would overflow"
+      :refused(group, number) => "{describe(group)} can't be given the number {number}"
+      :misread(group, number) =>
+        "{describe(group)} doesn't read back as its old header with the number {number}"
+    }
+  }
+}
+
+// This counts records from 1, as a Discrepancy's message does.
+fn describe(group: Owner) -> LogLine { "the {group.level} from record {i128(group.start) + 1}" }
 
 // A trailer that's made anew counts as left out.
-pub type Fate = left_out | sent
+pub type Fate = left_out | sent | renumbered(Int)
 
 pub type Plan {
   // One for each record of the input.
   pub readonly fates: List<Fate>,
   pub readonly passed: List<Passed> = [],
+  // At each depth down to the units', those that have gone out under the latest envelope.
+  siblings: List<Siblings> = [],
 }
 
 // Takes the number of records in the input, and the units that pass, in order.
-pub fn Plan.new(size: Size, units: [Unit]) -> Plan {
+pub fn Plan.new(levels: [Level], size: Size, units: [Unit]) -> Plan fails RenumberError {
   var plan = Plan { fates: List.filled(size, Fate.left_out) }
-  for unit in units { plan.send(unit) }
+  for unit in units { plan.send(levels, unit) }
   plan
 }
 
-fn Plan.send(edit self, unit: Unit) {
-  for envelope in unit.envelopes { @fates[envelope.start] = :sent }
-  for at in unit.span.start..unit.span.end { @fates[at] = :sent }
-  @passed.push(Passed { start: unit.span.start, end: unit.span.end, key: unit.key })
+fn Plan.send(edit self, levels: [Level], unit: Unit) fails RenumberError {
+  for depth, envelope in unit.envelopes {
+    // Its header goes out with the first of its units that passes.
+    if @fates[envelope.start] is :left_out { _ = @send_header(levels, depth, envelope) }
+  }
+
+  Span { start, end, sequence: old_sequence } = unit.span
+  new_sequence = @send_header(levels, unit.envelopes.size, unit.span)
+  keeps_trailer = new_sequence == old_sequence
+  for at in start + 1..end - Int(not keeps_trailer) { @fates[at] = :sent }
+  @passed.push(Passed { start, end, key: unit.key, old_sequence, new_sequence })
+}
+
+// Returns the number that the group goes out with.
+fn Plan.send_header(edit self, levels: [Level], depth: Size, group: Span) -> Int?
+    fails RenumberError {
+  // The groups inside this one start afresh.
+  @siblings.truncate(depth + 1)
+  @siblings.grow_to(depth + 1, Siblings(levels[depth].numbering))
+
+  @fates[group.start] = :sent
+  received = try group.sequence
+  number = @siblings[depth].add(received)
+    else fail :overflow(Owner { level: levels[depth].name, start: group.start })
+  if number != received { @fates[group.start] = :renumbered(number) }
+  number
 }
 
 // Returns the records that go out, apart from the trailers that have to be made.
-pub fn gather<Record: Owned + Copy>(records: [Record], fates: [Fate]) -> List<Record> {
+pub fn gather<Record: Owned + Copy>(
+  records: [Record],
+  fates: [Fate],
+  classify: fn(Record) -> Kind,
+  renumber: pure fn(Record, Int) -> Record?,
+) -> List<Record> fails RenumberError {
   var sent = List<Record>()
   for at, record in records {
-    if fates[at] is :sent { sent.push(record) }
+    match fates[at] {
+      :left_out => {}
+      :sent => sent.push(record)
+      :renumbered(number) => sent.push(renumbered(record, at, number, classify, renumber))
+    }
   }
 
   sent
+}
+
+// The writer would accept a header whose amounts had changed, so this reads it back itself.
+fn renumbered<Record: Owned + Copy>(
+  record: Record,
+  position: Size,
+  number: Int,
+  classify: fn(Record) -> Kind,
+  renumber: pure fn(Record, Int) -> Record?,
+) -> Record fails RenumberError {
+  :header(header) = classify(record) else panic("only a header is renumbered")
+  group = Owner { level: header.level, start: position }
+  made = renumber(record, number) else fail :refused(group, number)
+  if classify(made) != :header(Header { ..header, sequence: number }) {
+    fail :misread(group, number)
+  }
+
+  made
 }

@@ -41,15 +41,41 @@ pub fn Run.advance(edit self, numbering: Numbering, number: Int) -> Bool {
     @remembers(numbering) and result == is_in_sequence(numbering, old @numbers, number)
   }
 
+  fits = @admits(numbering, number)
   @numbers = proof_only(@numbers + [number])
-  previous = replace(edit @previous, number)
+  @previous = number
+  if numbering is :unique { @seen.add(number) }
+  fits
+}
+
+fn Run.admits(self, numbering: Numbering, number: Int) -> Bool {
   match numbering {
     :unchecked => true
-    :unique => @seen.add(number)
-    :ascending => number > (previous else return true)
-    :consecutive => follows(number, previous else return true)
-    :consecutive_from(first) => follows(number, previous else return number == first)
+    :unique => not @seen.has(number)
+    :ascending => number > (@previous else return true)
+    :consecutive => follows(number, @previous else return true)
+    :consecutive_from(first) => follows(number, @previous else return number == first)
   }
 }
 
 fn follows(number: Int, previous: Int) -> Bool { previous.checked_add(1) == number }
+
+// Gives outgoing siblings numbers that keep to their level's rule.
+pub type Siblings { numbering: Numbering, run: Run = Run(), greatest: Int? = none }
+
+pub fn Siblings.new(numbering: Numbering) -> Siblings { Siblings { numbering } }
+
+// Takes the number that the next sibling came with, and returns the one that it goes out with, or
+// none if that would overflow.
+pub fn Siblings.add(edit self, received: Int) -> Int? {
+  number = if @run.admits(@numbering, received) { received } else { try @replacement() }
+  _ = @run.advance(@numbering, number)
+  @greatest = max(number, @greatest else number)
+  number
+}
+
+fn Siblings.replacement(self) -> Int? {
+  if @greatest is some(greatest) { return greatest.checked_add(1) }
+  :consecutive_from(first) = @numbering else panic("no other rule refuses a first number")
+  first
+}

@@ -70,6 +70,12 @@ pub fn make_trailer(_header: Text, trailer: Trailer) -> Text? {
   "E,{number},{try trailer.figure("batches")},{total}"
 }
 
+pub fn renumber(header: Text, number: Int) -> Text? {
+  var fields = header.split(',').map(field => "{field}")
+  fields[1] = "{number}"
+  fields.join(",")
+}
+
 pub fn key_of(headers: [Text]) -> Text {
   headers
     .map(header => header.split(',').get(1) else panic("a header has a number field"))
@@ -84,16 +90,19 @@ pub fn split(
   format: Format = Format {},
   keys: Str = "",
   level: Str = "batch",
+  take trailer_maker: fn(Text, Trailer) -> Text? = make_trailer,
+  take renumberer: fn(Text, Int) -> Text? = renumber,
 ) -> Split<Text> {
   earlier_keys = Set.of(lines(keys))
   envelopes.split(
     format.layout(),
     lines(records),
     classify,
-    make_trailer,
+    trailer_maker,
     level,
     key_of,
     earlier_keys,
+    renumberer,
   )
 }
 
@@ -102,6 +111,11 @@ pub fn out(parts: Split<Text>) -> Text { parts.records.join(" ") }
 // These two count records from 1, and name the first and last of each place.
 pub fn passed(parts: Split<Text>) -> Text {
   parts.passed.map(unit => "{unit.start + 1}-{unit.end} {unit.key}").join(", ")
+}
+
+// Lists the old and new number of each unit that passed.
+pub fn numbers(parts: Split<Text>) -> List<(Int?, Int?)> {
+  parts.passed.map(unit => (unit.old_sequence, unit.new_sequence))
 }
 
 pub fn held(parts: Split<Text>) -> Text {
