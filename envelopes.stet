@@ -12,6 +12,7 @@ import ./outgoing { Plan }
 import ./sequence
 import ./sorting
 import ./soundness
+import ./tally
 import ./tracker
 import ./writer { without_trailers }
 
@@ -42,6 +43,7 @@ pub type WriteError = writer.WriteError
 pub type Held = sorting.Held
 pub type HoldReason = sorting.HoldReason
 pub type Passed = outgoing.Passed
+pub type Totals = tally.Totals
 pub type RenumberError = outgoing.RenumberError
 
 pub data Split<Record: Owned + Copy> {
@@ -52,6 +54,9 @@ pub data Split<Record: Owned + Copy> {
   // These two are in the input's order.
   passed: List<Passed>,
   held: List<Held>,
+  // Those of the records that went out, and of all the others.
+  passed_totals: Totals,
+  held_totals: Totals,
 }
 
 // Checks a whole stream. A group's records are then `records[group.start..group.end]`.
@@ -130,7 +135,8 @@ pub fn split<Record: Owned + Copy>(
   report = check(layout, records, classify)
   sorted = sorting.sort(layout, records, classify, report, depth, key_of, earlier_keys)
   plan = Plan(layout.levels, records.size, sorted.passing)
-  sent = outgoing.gather(records, plan.fates, classify, renumber)
+  gathered = outgoing.gather(layout, records, plan.fates, classify, renumber)
+  sent = gathered.sent
 
   Split {
     // A writer refuses an empty stream.
@@ -138,5 +144,7 @@ pub fn split<Record: Owned + Copy>(
     report,
     passed: plan.passed,
     held: sorted.held,
+    passed_totals: gathered.passed,
+    held_totals: gathered.held,
   }
 }

@@ -2,9 +2,10 @@
 
 import ./discrepancy { Owner }
 import ./kind { Header, Kind }
-import ./layout { Level }
+import ./layout { Layout, Level }
 import ./sequence { Siblings }
 import ./sorting { Span, Unit }
+import ./tally { Tally, Totals }
 
 // A unit that goes out. Its records are those at start..end of the input. The two numbers are the
 // same unless it was renumbered.
@@ -79,15 +80,25 @@ fn Plan.send_header(edit self, levels: [Level], depth: Size, group: Span) -> Int
   number
 }
 
-// Returns the records that go out, apart from the trailers that have to be made.
+pub data Gathered<Record: Owned + Copy> {
+  // The records that go out, apart from the trailers that have to be made.
+  sent: List<Record>,
+  passed: Totals,
+  held: Totals,
+}
+
 pub fn gather<Record: Owned + Copy>(
+  layout: Layout,
   records: [Record],
   fates: [Fate],
   classify: fn(Record) -> Kind,
   renumber: pure fn(Record, Int) -> Record?,
-) -> List<Record> fails RenumberError {
-  var sent = List<Record>()
+) -> Gathered<Record> fails RenumberError {
+  var sent = List<Record>(), passed = Tally(layout), held = Tally(layout)
   for at, record in records {
+    edit tally = if fates[at] is :left_out { held } else { passed }
+    tally.add(layout, classify(record))
+
     match fates[at] {
       :left_out => {}
       :sent => sent.push(record)
@@ -95,7 +106,7 @@ pub fn gather<Record: Owned + Copy>(
     }
   }
 
-  sent
+  Gathered { sent, passed: passed.totals(layout), held: held.totals(layout) }
 }
 
 // The writer would accept a header whose amounts had changed, so this reads it back itself.

@@ -2,7 +2,7 @@
 // two copies of it, so a record is added once however deeply it's nested.
 
 import ./amount { Amount }
-import ./kind { Kind }
+import ./kind { Figure, Kind }
 import ./layout { Layout, Measure }
 import ./meaning { amount_sum, correct_total, detail_count, header_count, record_count, sum_named }
 
@@ -66,6 +66,22 @@ pub fn Tally.add(edit self, layout: Layout, kind: Kind) {
       @sums[index] = @sums[index].add(amount.value)
     }
   }
+}
+
+pub data Totals {
+  details: Int,
+  // One for each amount that a control adds up, under the amount's name.
+  sums: List<Figure>,
+}
+
+pub fn Totals.sum(self, amount_name: Str) -> Amount? {
+  @sums.first_where(sum => sum.name == amount_name)?.value
+}
+
+// Returns the totals of all the records that were added.
+pub fn Tally.totals(self, layout: Layout) -> Totals {
+  sums = List.filled_by(@sums.size, index => Figure(layout.amount_names[index], @sums[index]))
+  Totals { details: @details, sums }
 }
 
 // Measures a group, given the tally from before it began. Its trailer mustn't have been added yet.

@@ -6,7 +6,9 @@
 // control adds up. A number may be left blank, and X is the header of a level that the layout
 // lacks.
 
-import envelopes { Amount, Control, Figure, Header, Kind, Layout, Level, Numbering, Split, Trailer }
+import envelopes {
+  Amount, Control, Figure, Header, Kind, Layout, Level, Numbering, Split, Totals, Trailer,
+}
 import ./sample { layout_of }
 
 pub data Format {
@@ -111,6 +113,15 @@ pub fn out(parts: Split<Text>) -> Text { parts.records.join(" ") }
 // These two count records from 1, and name the first and last of each place.
 pub fn passed(parts: Split<Text>) -> Text {
   parts.passed.map(unit => "{unit.start + 1}-{unit.end} {unit.key}").join(", ")
+}
+
+// Gives the number of details and their sum, for what passed and then for what was held.
+pub fn totals(parts: Split<Text>) -> Text {
+  "{describe(parts.passed_totals)}, {describe(parts.held_totals)}"
+}
+
+fn describe(part: Totals) -> Text {
+  "{part.details} for {part.sum("amount")?.to_fixed(2) else panic("the sum is in whole cents")}"
 }
 
 // Lists the old and new number of each unit that passed.

@@ -1,5 +1,5 @@
 import envelopes { Owner, RenumberError, Trailer, UnknownLevel, WriteError }
-import ./payments { Format, held, numbers, out, passed, split }
+import ./payments { Format, held, numbers, out, passed, split, totals }
 import ./sample { messages }
 
 const damaged = "F,7 H,1 D,5.00 T,1,5.00 H,2 D,9.00 T,2,6.00 H,3 D,7.00 T,3,7.00 E,7,3,18.00"
@@ -17,6 +17,7 @@ test "a rejected batch is held, and the others pass" {
   expect numbers(parts) == [(1, 1), (3, 2)]
   expect passed(parts) == "2-4 7/1, 8-10 7/3"
   expect held(parts) == "5-7 rejected"
+  expect totals(parts) == "2 for 12.00, 1 for 9.00"
   expect messages(parts.report) == [
     "record 7, in the batch from record 5: the trailer gives total as 6, but it's 9",
     "record 11, in the file from record 1: the trailer gives total as 18, but it's 21",
@@ -28,6 +29,7 @@ test "when the file is resent, only the corrected batch passes" {
   expect out(parts) == "F,7 H,2 D,6.00 T,2,6.00 E,7,1,6.00"
   expect passed(parts) == "5-7 7/2"
   expect held(parts) == "2-4 repeat of 7/1, 8-10 repeat of 7/3"
+  expect totals(parts) == "1 for 6.00, 2 for 12.00"
   expect parts.report.is_clean() and parts.report.accepted("batch").size == 3
 }
 
@@ -35,6 +37,7 @@ test "a split in which nothing passes is no failure" {
   parts = split(corrected, keys: "7/1 7/2 7/3")
   expect parts.records.is_empty() and parts.passed.is_empty()
   expect held(parts) == "2-4 repeat of 7/1, 5-7 repeat of 7/2, 8-10 repeat of 7/3"
+  expect totals(parts) == "0 for 0.00, 3 for 18.00"
 }
 
 test "a transfer that's cut off and starts again passes each batch once" {
@@ -42,6 +45,7 @@ test "a transfer that's cut off and starts again passes each batch once" {
   expect out(parts) == "F,7 H,1 D,5.00 T,1,5.00 E,7,1,5.00 F,7 H,2 D,6.00 T,2,6.00 E,7,1,6.00"
   expect passed(parts) == "2-4 7/1, 11-13 7/2"
   expect held(parts) == "5-6 rejected, 8-10 repeat of 7/1"
+  expect totals(parts) == "2 for 11.00, 2 for 11.00"
 }
 
 test "a lost or mismatched file header holds its batches, and a wrong total doesn't" {
@@ -53,6 +57,7 @@ test "a lost or mismatched file header holds its batches, and a wrong total does
   expect out(parts) == "F,8 H,1 D,4.00 T,1,4.00 E,8,1,4.00"
   expect passed(parts) == "11-13 8/1"
   expect held(parts) == "1-3 bad envelope, 6-8 bad envelope, 14-14 stray"
+  expect totals(parts) == "1 for 4.00, 2 for 3.00"
 }
 
 test "a file is a bad envelope if it lacks a number, or its header has an unknown amount" {
@@ -84,6 +89,7 @@ test "a detail in a file is a stray, and filler and an empty file aren't" {
   expect out(parts) == "F,7,100.00 H,1 # D,3.00 T,1,3.00 E,7,1,103.00"
   expect passed(parts) == "4-7 7/1"
   expect held(parts) == "3-3 stray"
+  expect totals(parts) == "1 for 103.00, 1 for 70.00"
 }
 
 test "files can be the units" {
@@ -91,6 +97,13 @@ test "files can be the units" {
   expect out(parts) + " #" == with_balances
   expect passed(parts) == "1-8 7, 9-10 8"
   expect held(parts) == ""
+  expect totals(parts) == "2 for 173.00, 0 for 0.00"
+}
+
+test "an amount that no control adds up is in neither sum" {
+  parts = split("F,7 H,1 D,5? D,2 T,1,2 E,7,1,2")
+  expect totals(parts) == "0 for 0.00, 2 for 2.00"
+  expect parts.held_totals.sum(each("other", "total", "amoun")) is none
 }
 
 test "each stray is listed, wherever it stands" {
@@ -113,6 +126,7 @@ test "a split of no records succeeds, with a report that isn't clean" {
   parts = split("")
   expect parts.records.is_empty() and parts.passed.is_empty() and parts.held.is_empty()
   expect not parts.report.is_clean()
+  expect totals(parts) == "0 for 0.00, 0 for 0.00"
 }
 
 test "a first batch takes its level's required first number, and keeps its key" {
