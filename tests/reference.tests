@@ -128,7 +128,7 @@ fn Scope.take_number(edit self, position: Int, level: Level, sequence: Int) {
   @numbers.push(sequence)
 }
 
-fn is_in_sequence(numbering: Numbering, earlier: [Int], number: Int) -> Bool {
+pub fn is_in_sequence(numbering: Numbering, earlier: [Int], number: Int) -> Bool {
   match (numbering, earlier.last()) {
     (:unchecked, _) => true
     (:unique, _) => not earlier.has(number)
@@ -188,7 +188,7 @@ fn in_cents(measure: Measure, records: [Kind], has_header: Bool) -> Int {
   }
 }
 
-fn sum_of(records: [Kind], name: Str) -> Int {
+pub fn sum_of(records: [Kind], name: Str) -> Int {
   records.flat_map(amounts_of).filter(amount => amount.name == name).sum(cents)
 }
 

@@ -1,0 +1,135 @@
+// Tries `split` on generated layouts and streams, with each level as the units.
+
+import envelopes { Amount, Kind, Level, Split, Totals }
+import random { Rng }
+import ./generated { any_levels, any_record, damage, sound_stream }
+import ./reference { expected_report, sum_of, summed_names }
+import ./sample { layout_of }
+import ./split_reference { Line, classify, expected_split, key_of, make_trailer, renumber }
+
+fn lines_of(kinds: [Kind]) -> List<Line> {
+  List.filled_by(kinds.size, at => Line { kind: kinds[at], note: "{at}" })
+}
+
+fn split(levels: List<Level>, lines: [Line], depth: Int, keys: Set<Text>) -> Split<Line> {
+  level = levels[depth].name
+  envelopes.split(layout_of(levels), lines, classify, make_trailer, level, key_of, keys, renumber)
+}
+
+fn are_totals_of(totals: Totals, levels: [Level], kinds: [Kind]) -> Bool {
+  names = Set.of(summed_names(levels))
+  totals.details == kinds.count(kind => kind is :detail(_))
+    and totals.sums.size == names.size
+    and names.all(name => totals.sum(name) == Amount.of_units(sum_of(kinds, name), 2))
+}
+
+// Returns the keys that passed.
+fn expect_agreement(levels: List<Level>, kinds: [Kind], depth: Int, keys: Set<Text>) -> List<Text> {
+  lines = lines_of(kinds)
+  expected = expected_split(levels, lines, depth, keys) else {
+    overflowed = {
+      _ = split(levels, lines, depth, keys)
+      false
+    } catch :overflow(_) {
+      true
+    }
+
+    if not overflowed { panic("a new number should have overflowed") }
+    return []
+  }
+
+  parts = split(levels, lines, depth, keys)
+  expect parts.passed == expected.passed
+  expect parts.held == expected.held
+  expect parts.records == expected.records
+  expect parts.report == envelopes.check(layout_of(levels), lines, classify)
+
+  unsent = List
+    .filled_by(kinds.size, at => at)
+    .filter(at => not expected.sent.has(at))
+    .map(at => kinds[at])
+  sent = parts.records.map(classify)
+  expect are_totals_of(parts.passed_totals, levels, sent)
+  expect are_totals_of(parts.held_totals, levels, unsent)
+  expect sent.is_empty() or expected_report(levels, sent).discrepancies.is_empty()
+  parts.passed.map(unit => unit.key)
+}
+
+test "a split is exactly the one that's due, as a stream is damaged more and more" (seed: u64) {
+  var rng = random.new(seed)
+  levels = any_levels(edit rng)
+  depth = rng.below(levels.size)
+  var kinds = sound_stream(edit rng, levels), keys = Set<Text>()
+  for _ in 0..5 {
+    passed = expect_agreement(levels, kinds, depth, keys)
+    keys = Set.of(passed.filter(_ => rng.chance(0.3)))
+    damage(edit rng, edit kinds)
+  }
+}
+
+test "a split is exactly the one that's due for sound streams among records in no order" (
+  seed: u64,
+) {
+  var rng = random.new(seed)
+  levels = any_levels(edit rng)
+  var kinds = List<Kind>()
+  for _ in 0..2 {
+    kinds.append(sound_stream(edit rng, levels))
+    for _ in 0..3 {
+      kinds.insert(rng.below(kinds.size + 1), any_record(edit rng))
+    }
+  }
+
+  _ = expect_agreement(levels, kinds, rng.below(levels.size), Set())
+}
+
+// This doesn't use the reference's split.
+test "when damaged copies come before a whole one, each of its units passes exactly once" (
+  seed: u64,
+) {
+  var rng = random.new(seed)
+  levels = any_levels(edit rng)
+  depth = rng.below(levels.size)
+  whole = sound_stream(edit rng, levels)
+  var keys = Set<Text>()
+  for damages in [2, 1, 0] {
+    var kinds = copy whole
+    for _ in 0..damages { damage(edit rng, edit kinds) }
+
+    // A call that fails passes nothing.
+    parts = split(levels, lines_of(kinds), depth, keys) catch :overflow(_) { continue }
+    for unit in parts.passed { expect keys.add(unit.key) }
+  }
+
+  for unit in split(levels, lines_of(whole), depth, Set()).passed { expect keys.has(unit.key) }
+  expect split(levels, lines_of(whole), depth, keys).records.is_empty()
+}
+
+// A generator that stopped reaching some outcome would leave the tests above passing.
+test "the damage causes each reason to hold, and renumbers units and envelopes" {
+  set_time_limit(120s)
+  var rng = random.new(1), seen = Set<Text>()
+  for _ in 0..100 {
+    levels = any_levels(edit rng)
+    depth = rng.below(levels.size)
+    var kinds = sound_stream(edit rng, levels)
+    for _ in 0..3 { damage(edit rng, edit kinds) }
+    expected = expected_split(levels, lines_of(kinds), depth, Set()) else continue
+    for it in expected.held {
+      seen.add(match it.reason {
+        :rejected => "rejected"
+        :bad_envelope => "bad envelope"
+        :repeat(_) => "repeat"
+        :stray => "stray"
+      })
+    }
+
+    for line in expected.records {
+      if line.kind is :header(header) and line.note.ends_with("renumbered") {
+        seen.add(if header.level == levels[depth].name { "unit" } else { "envelope" })
+      }
+    }
+  }
+
+  expect seen.size == 6
+}

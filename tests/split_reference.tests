@@ -1,0 +1,164 @@
+// A slow, plain version of `split`, written from the ticket's words.
+//
+// It gets its groups from the reference reader. Where the package goes by an envelope's
+// discrepancies, this looks at its records, and it builds the output by recursion, with no Writer.
+
+import envelopes { Header, Held, HoldReason, Kind, Level, Numbering, Passed, Trailer }
+import ./reference { Verdict, expected_report, is_in_sequence, summed_names, totals_of }
+
+// The note stands for the fields that a classifier ignores, and shows where a record came from.
+pub data Line { kind: Kind, note: Text }
+
+pub fn classify(line: Line) -> Kind { line.kind }
+
+pub fn make_trailer(header: Line, trailer: Trailer) -> Line? {
+  Line { kind: :trailer(trailer), note: "trailer for {header.note}" }
+}
+
+pub fn renumber(line: Line, number: Int) -> Line? {
+  :header(header) = line.kind else return none
+  Line { kind: :header(Header { ..header, sequence: number }), note: "{line.note} renumbered" }
+}
+
+pub fn key_of(headers: [Line]) -> Text {
+  headers
+    .map(line => {
+      :header(header) = line.kind else panic("a key is made from headers alone")
+      "{header.level} {header.sequence.map(number => "{number}") else "unnumbered"}"
+    })
+    .join("/")
+}
+
+pub data Model {
+  levels: List<Level>,
+  lines: List<Line>,
+  unit_depth: Int,
+  groups: List<Verdict>,
+  records: List<Line> = [],
+  passed: List<Passed> = [],
+  held: List<Held> = [],
+  // The positions in the input of the records that went out, renumbered or not.
+  sent: Set<Int> = Set(),
+}
+
+// Returns none if a new number would overflow.
+pub fn expected_split(
+  levels: List<Level>,
+  lines: List<Line>,
+  unit_depth: Int,
+  keys: Set<Text>,
+) -> Model? {
+  groups = expected_report(levels, lines.map(classify)).groups
+  var model = Model { levels, lines, unit_depth, groups }
+  for at in 0..lines.size { model.sort(at, keys) }
+  model.records = try model.send(0, 0, lines.size)
+  model
+}
+
+fn Model.group_at(self, depth: Int, at: Int) -> Verdict? {
+  @groups.first_where(group => group.level == @levels[depth].name and group.start <= at < group.end)
+}
+
+fn Model.sort(edit self, at: Size, keys: Set<Text>) {
+  unit = @group_at(@unit_depth, at) else {
+    if @is_stray(@lines[at].kind) { @held.push(Held { start: at, end: at + 1, reason: :stray }) }
+    return
+  }
+
+  if unit.start != at { return }
+  if @reason_to_hold(unit, keys) is some(reason) {
+    return @held.push(Held { start: at, end: unit.end, reason })
+  }
+
+  number = unit.sequence
+  @passed.push(Passed {
+    start: at,
+    end: unit.end,
+    key: @key(unit),
+    old_sequence: number,
+    new_sequence: number,
+  })
+}
+
+fn Model.is_stray(self, kind: Kind) -> Bool {
+  kind is not :filler and not @levels[..@unit_depth].any(level => {
+    (kind is :header(header) and header.level == level.name)
+      or (kind is :trailer(trailer) and trailer.level == level.name)
+  })
+}
+
+fn Model.around(self, unit: Verdict, depth: Int) -> Verdict {
+  @group_at(depth, unit.start) else panic("a unit is in a group of each outer level")
+}
+
+fn Model.key(self, unit: Verdict) -> Text {
+  key_of(List.filled_by(@unit_depth + 1, depth => @lines[@around(unit, depth).start]))
+}
+
+fn Model.reason_to_hold(self, unit: Verdict, keys: Set<Text>) -> HoldReason? {
+  if not unit.discrepancies.is_empty() { return :rejected }
+  for depth in 0..@unit_depth {
+    if @is_bad(@levels[depth], @around(unit, depth)) { return :bad_envelope }
+  }
+
+  key = @key(unit)
+  if keys.has(key) or @passed.any(earlier => earlier.key == key) { :repeat(key) } else { none }
+}
+
+fn Model.is_bad(self, level: Level, envelope: Verdict) -> Bool {
+  :header(header) = @lines[envelope.start].kind else return true
+  header.level != level.name
+    or (header.sequence is none and level.numbering is not :unchecked)
+    or header.amounts.any(amount => not summed_names(@levels).has(amount.name))
+    or (@lines[envelope.end - 1].kind is :trailer(trailer)
+      and trailer.level == level.name
+      and trailer.sequence != header.sequence
+      and (trailer.sequence is not none or level.repeats_sequence))
+}
+
+// Returns what goes out for the groups at this depth among the records start..end.
+fn Model.send(edit self, depth: Int, start: Int, end: Int) -> List<Line>? {
+  level = @levels[depth]
+  var output = List<Line>(), numbers = List<Int>()
+  for group in @groups.filter(it => it.level == level.name and start <= it.start < end) {
+    first_unit = @passed.find_where(unit => group.start <= unit.start < group.end) else continue
+    var own: List<Line> = [@lines[group.start]], sequence = group.sequence
+    if group.sequence is some(received) {
+      number = try outgoing_number(level.numbering, numbers, received)
+      numbers.push(number)
+      sequence = number
+      if number != received { own[0] = try renumber(own[0], number) }
+    }
+
+    @sent.add(group.start)
+    if depth < @unit_depth {
+      own.append(try @send(depth + 1, group.start, group.end))
+    } else {
+      own.extend(@lines[group.start + 1..group.end - 1])
+      for at in group.start..group.end { @sent.add(at) }
+      @passed[first_unit].new_sequence = sequence
+    }
+
+    keeps_trailer = depth == @unit_depth and sequence == group.sequence
+    own.push(
+      if keeps_trailer { @lines[group.end - 1] } else { try new_trailer(level, own, sequence) }
+    )
+    output.append(own)
+  }
+
+  output
+}
+
+fn outgoing_number(numbering: Numbering, earlier: [Int], received: Int) -> Int? {
+  if is_in_sequence(numbering, earlier, received) { return received }
+  if earlier.is_empty() and numbering is :consecutive_from(first) { return first }
+  Int.of(i128(earlier.max() else panic("any first number fits")) + 1)
+}
+
+fn new_trailer(level: Level, lines: [Line], sequence: Int?) -> Line? {
+  make_trailer(lines[0], Trailer {
+    level: level.name,
+    sequence: if level.repeats_sequence { sequence } else { none },
+    figures: totals_of(level, lines.map(classify)),
+  })
+}
