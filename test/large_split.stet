@@ -1,0 +1,89 @@
+// Splits a file of 200,000 batches against a million earlier keys, which hold every other batch.
+
+import envelopes { Amount, Control, Figure, Header, Held, Kind, Layout, Level, Passed, Trailer }
+
+const batches = 200_000
+const other_keys = 900_000
+
+// It has to take a few seconds at most. This leaves room for a slow, busy machine.
+const time_limit = 15s
+
+fn classify(line: Text) -> Kind { parse(line) else :unreadable(line) }
+
+fn parse(line: Str) -> Kind? {
+  match line.split(',').list() {
+    ["F", number] => :header(Header { level: "file", sequence: try number.to_int() })
+    ["H", number] => :header(Header { level: "batch", sequence: try number.to_int() })
+    ["D", amount] => :detail([try figure("amount", amount)])
+    ["T", number, total] => :trailer(Trailer {
+      level: "batch",
+      sequence: try number.to_int(),
+      figures: [try figure("total", total)],
+    })
+    ["E", number, count, total] => :trailer(Trailer {
+      level: "file",
+      sequence: try number.to_int(),
+      figures: [try figure("batches", count), try figure("total", total)],
+    })
+    else => none
+  }
+}
+
+fn figure(name: Str, field: Str) -> Figure? { Figure(name, try Amount.read(field)) }
+
+fn make_trailer(_header: Text, trailer: Trailer) -> Text? {
+  total = try trailer.figure("total")?.to_fixed(2)
+  if trailer.level == "batch" { return "T,{try trailer.sequence},{total}" }
+  "E,{try trailer.sequence},{try trailer.figure("batches")},{total}"
+}
+
+fn key_of(headers: [Text]) -> Text { headers.map(header => header[2..]).join("/") }
+
+fn renumber(header: Text, number: Int) -> Text? { "{header[..2]}{number}" }
+
+fn file_of(first: Int, last: Int, trailer: Str) -> List<Text> {
+  var lines: List<Text> = ["F,7"]
+  for number in first..=last { lines.extend(["H,{number}", "D,0.01", "T,{number},0.01"]) }
+  lines.push(trailer)
+  lines
+}
+
+fn main() {
+  total = Control("total", :sum("amount"))
+  layout = Layout([
+    Level { name: "file", controls: [Control("batches", :groups("batch")), total] },
+    Level { name: "batch", controls: [total], numbering: :consecutive },
+  ])
+
+  lines = file_of(1, batches, "E,7,200000,2000.00")
+  var keys = Set<Text>()
+  for number in 1..=batches by 2 { keys.add("7/{number}") }
+  for number in 1..=other_keys { keys.add("6/{number}") }
+
+  began = Clock.monotonic()
+  parts = envelopes.split(layout, lines, classify, make_trailer, "batch", key_of, keys, renumber)
+  elapsed = Clock.monotonic() - began
+  Console.print("The split took {elapsed}.")
+  if elapsed > time_limit { panic("the split is too slow") }
+
+  if parts.records != file_of(2, 100_001, "E,7,100000,1000.00") { panic("the output is wrong") }
+
+  held = List.filled_by(batches / 2, pair => {
+    Held { start: 6 * pair + 1, end: 6 * pair + 4, reason: :repeat("7/{2 * pair + 1}") }
+  })
+
+  passed = List.filled_by(batches / 2, pair => Passed {
+    start: 6 * pair + 4,
+    end: 6 * pair + 7,
+    key: "7/{2 * pair + 2}",
+    old_sequence: 2 * pair + 2,
+    new_sequence: pair + 2,
+  })
+
+  if parts.held != held or parts.passed != passed { panic("the wrong batches are listed") }
+  for totals in [parts.passed_totals, parts.held_totals] {
+    if totals.details != 100_000 or totals.sum("amount") != Amount.of_int(1000) {
+      panic("the totals are wrong")
+    }
+  }
+}
