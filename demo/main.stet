@@ -64,19 +64,22 @@ fn make_trailer(_header: Text, trailer: Trailer) -> Text? {
   "BT,{try trailer.sequence},{try trailer.figure("count")},{total},{try trailer.figure("hash")}"
 }
 
+// A batch is known by its sender and its number.
+fn key_of(headers: [Text]) -> Text { headers.join(" ") }
+
+// Files have no numbers, so this is only given a batch's header.
+fn renumber(_header: Text, number: Int) -> Text? { "BH,{number}" }
+
 fn main() {
   layout = payment_layout()
   lines: List<Text> = received.lines().map(line => "{line}")
 
-  report = envelopes.check(layout, lines, classify)
-  for discrepancy in report.discrepancies { Console.print("{discrepancy}") }
-
-  // A misspelled level would fail here and end the program, before an empty file was written.
-  var outgoing: List<Text> = ["FH,ACME"]
-  for batch in report.accepted("batch") { outgoing.extend(lines[batch.start..batch.end]) }
+  // A real program would load the keys of the batches that it has paid, and store the new ones. A
+  // misspelled level would fail here and end the program, before an empty file was written.
+  paid = Set<Text>()
+  parts = envelopes.split(layout, lines, classify, make_trailer, "batch", key_of, paid, renumber)
+  for discrepancy in parts.report.discrepancies { Console.print("{discrepancy}") }
 
   Console.print("\nThe accepted batches, in a file of their own:")
-  for line in envelopes.add_trailers(layout, outgoing, classify, make_trailer) {
-    Console.print(line)
-  }
+  for line in parts.records { Console.print(line) }
 }

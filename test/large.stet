@@ -1,6 +1,6 @@
 // Writes a million records as a stream, damages every thousandth batch on the way, and checks what
-// arrives. Then it does the same to a long list, without the damage. Work that grew with the square
-// of the records would keep this from finishing.
+// arrives. Then it does the same to a long list, without the damage, and splits that. Work that
+// grew with the square of the records would keep this from finishing.
 
 import envelopes { Amount, Checker, Control, Figure, Header, Kind, Layout, Level, Trailer, Writer }
 
@@ -57,6 +57,18 @@ fn as_a_list(layout: Layout, payment: Kind) {
   sent = envelopes.add_trailers(layout, records, as_is, make_trailer)
   report = envelopes.check(layout, sent, as_is)
   if not report.is_clean() or report.groups.size != batches + 1 { panic("the list isn't accepted") }
+
+  parts = envelopes.split(
+    layout,
+    sent,
+    as_is,
+    make_trailer,
+    "file",
+    _ => "the file",
+    Set(),
+    (_, _) => none,
+  )
+  if parts.records != sent { panic("a sound file doesn't pass as it came") }
 }
 
 fn as_a_stream(layout: Layout, payment: Kind) {
