@@ -131,16 +131,59 @@ pub fn split<Record: Owned + Copy>(
   earlier_keys: Set<Text>,
   renumber: pure fn(Record, Int) -> Record?,
 ) -> Split<Record> fails UnknownLevel | RenumberError | WriteError {
+  spec kinds = records.map(old classify)
+  claim if not layout.levels.any(it => it.name == level) { fails UnknownLevel { name: level } }
+  claim if succeeds {
+    tracker.is_right_report(layout, kinds, result.report.groups, result.report.discrepancies)
+  }
+
+  // No rejected unit passes.
+  claim if succeeds {
+    every unit in result.passed {
+      layout.depth_of(level) is some(depth)
+        and unit.start < unit.end <= kinds.size
+        and soundness.is_sound_group(layout, depth, kinds[unit.start..unit.end])
+    }
+  }
+
+  // No key passes twice.
+  claim if succeeds {
+    every index, unit in result.passed {
+      not earlier_keys.has(unit.key)
+        and every before in 0..index { result.passed[before].key != unit.key }
+    }
+  }
+
+  // What goes out checks clean.
+  claim if succeeds and result.records.size > 0 {
+    soundness.is_sound_stream(layout, result.records.map(old classify))
+  }
+
+  // The passed totals are those of what goes out, and the held totals are the rest of what came in.
+  claim if succeeds {
+    result.passed_totals.are_of(layout, result.records.map(old classify))
+  }
+
+  claim if succeeds {
+    result.passed_totals.add_up_to(result.held_totals, layout, kinds)
+  }
+
   depth = layout.depth_of(level) else fail UnknownLevel { name: level }
   report = check(layout, records, classify)
   sorted = sorting.sort(layout, records, classify, report, depth, key_of, earlier_keys)
   plan = Plan(layout.levels, records.size, sorted.passing)
   gathered = outgoing.gather(layout, records, plan.fates, classify, renumber)
-  sent = gathered.sent
+
+  // A writer refuses an empty stream.
+  var output = List<Record>()
+  if not gathered.sent.is_empty() {
+    output = add_trailers(layout, gathered.sent, classify, make_trailer)
+    proof outgoing.trailers_carry_nothing(layout, gathered.sent, old classify)
+    proof outgoing.trailers_carry_nothing(layout, output, old classify)
+  }
 
   Split {
-    // A writer refuses an empty stream.
-    records: if sent.is_empty() { [] } else { add_trailers(layout, sent, classify, make_trailer) },
+    records: output,
     report,
     passed: plan.passed,
     held: sorted.held,

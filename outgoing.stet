@@ -1,15 +1,23 @@
 // Works out what becomes of each record of a split, and gathers those that go out.
 
+part proofs/outgoing
+
 import ./discrepancy { Owner }
 import ./kind { Header, Kind }
 import ./layout { Layout, Level }
+import ./meaning { amount_sum, detail_count }
 import ./sequence { Siblings }
 import ./sorting { Span, Unit }
 import ./tally { Tally, Totals }
+import ./writer { without_trailers }
 
 // A unit that goes out. Its records are those at start..end of the input. The two numbers are the
 // same unless it was renumbered.
 pub data Passed { start: Size, end: Size, key: Text, old_sequence: Int?, new_sequence: Int? }
+
+pub spec fn is_listed_as(unit: Unit, passed: Passed) -> Bool {
+  passed.start == unit.span.start and passed.end == unit.span.end and passed.key == unit.key
+}
 
 // Each case names the group by its place in the input.
 pub type RenumberError =
@@ -47,6 +55,11 @@ pub type Plan {
 
 // Takes the number of records in the input, and the units that pass, in order.
 pub fn Plan.new(levels: [Level], size: Size, units: [Unit]) -> Plan fails RenumberError {
+  claim if succeeds {
+    result.passed.size == units.size
+      and every index, unit in units { is_listed_as(unit, result.passed[index]) }
+  }
+
   var plan = Plan { fates: List.filled(size, Fate.left_out) }
   for unit in units { plan.send(levels, unit) }
   plan
@@ -94,8 +107,17 @@ pub fn gather<Record: Owned + Copy>(
   classify: fn(Record) -> Kind,
   renumber: pure fn(Record, Int) -> Record?,
 ) -> Gathered<Record> fails RenumberError {
+  claim if succeeds { result.passed.are_of(layout, result.sent.map(classify)) }
+  claim if succeeds {
+    result.passed.add_up_to(result.held, layout, records.map(classify))
+  }
+
   var sent = List<Record>(), passed = Tally(layout), held = Tally(layout)
   for at, record in records {
+    invariant passed.is_right(layout) and held.is_right(layout)
+    invariant carry_the_same(layout, passed.added, sent.map(classify))
+    invariant carry_the_same(layout, passed.added + held.added, records[..at].map(classify))
+
     edit tally = if fates[at] is :left_out { held } else { passed }
     tally.add(layout, classify(record))
 

@@ -4,7 +4,7 @@ import ./checker { Report }
 import ./discrepancy { Discrepancy, Owner }
 import ./kind { Kind }
 import ./layout { Layout }
-import ./tracker { Group }
+import ./tracker { Group, has_accepted }
 
 pub type HoldReason =
   // The check rejects the unit.
@@ -40,10 +40,23 @@ pub fn sort<Record: Owned + Copy>(
   key_of: pure fn([Record]) -> Text,
   earlier_keys: Set<Text>,
 ) -> Sorted {
+  require depth < layout.levels.size
+
+  claim every unit in result.passing {
+    has_accepted(report.groups, layout.levels[depth].name, unit.span.start, unit.span.end)
+  }
+
+  claim every index, unit in result.passing {
+    not earlier_keys.has(unit.key)
+      and every before in 0..index { result.passing[before].key != unit.key }
+  }
+
   outer_levels = layout.levels[..depth].map(level => level.name)
   by_level = outer_levels.map(level => envelopes_of(report, level))
   var passing = List<Unit>(), held = List<Held>(), keys = Set<Text>(), done = 0
   for group in report.groups {
+    invariant every unit in passing { keys.has(unit.key) }
+
     if group.level != layout.levels[depth].name { continue }
     held.append(strays(records, classify, outer_levels, done, group.start))
     done = group.end

@@ -78,8 +78,29 @@ pub fn Totals.sum(self, amount_name: Str) -> Amount? {
   @sums.first_where(sum => sum.name == amount_name)?.value
 }
 
+// For claims: whether these are the totals of just these records.
+pub spec fn Totals.are_of(self, layout: Layout, kinds: [Kind]) -> Bool {
+  @details == detail_count(kinds)
+    and @sums.size == layout.amount_names.size
+    and every index, name in layout.amount_names {
+      @sums[index].name == name and @sums[index].value.value() == amount_sum(kinds, name)
+    }
+}
+
+// For claims: whether these and the other totals together are those of just these records.
+pub spec fn Totals.add_up_to(self, other: Totals, layout: Layout, kinds: [Kind]) -> Bool {
+  @details + other.details == detail_count(kinds)
+    and @sums.size == other.sums.size == layout.amount_names.size
+    and every index, name in layout.amount_names {
+      @sums[index].name == other.sums[index].name == name
+        and @sums[index].value.value() + other.sums[index].value.value() == amount_sum(kinds, name)
+    }
+}
+
 // Returns the totals of all the records that were added.
 pub fn Tally.totals(self, layout: Layout) -> Totals {
+  claim if @is_right(layout) { result.are_of(layout, @added) }
+
   sums = List.filled_by(@sums.size, index => Figure(layout.amount_names[index], @sums[index]))
   Totals { details: @details, sums }
 }
