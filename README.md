@@ -1,5 +1,5 @@
 # envelopes
-A Stet package for files in which a header opens each group of records, and a trailer states its counts and totals, such as NACHA payments or X12 interchanges. It recomputes the totals exactly, tells you which groups to accept and what's wrong with the rest, and writes correct trailers for outgoing data.
+A Stet package for files in which a header opens each group of records, and a trailer states its counts and totals, such as NACHA payments or X12 interchanges. It recomputes the totals exactly, tells you which groups to accept and what's wrong with the rest, passes on the good ones once each, and writes correct trailers for outgoing data.
 
 Add it to your project with `stet add DIR acme/envelopes`, where DIR is this folder, and acme is a scope of your choice.
 
@@ -7,7 +7,7 @@ Add it to your project with `stet add DIR acme/envelopes`, where DIR is this fol
 Describe the levels from the outermost in, and write a function that says what each record is. Records can be of any type.
 
 ```stet
-import acme/envelopes { Amount, Control, Figure, Group, Header, Kind, Layout, Level, Report, Trailer }
+import acme/envelopes { Amount, Control, Figure, Header, Kind, Layout, Level, Split, Trailer }
 
 fn classify(line: Text) -> Kind { parse(line) else :unreadable(line) }
 
@@ -28,14 +28,21 @@ fn make_trailer(_header: Text, trailer: Trailer) -> Text? {
   "T,{try trailer.sequence},{try trailer.figure("total")?.to_fixed(2)}"
 }
 
-// A batch that's sent twice is accepted twice, so this keeps only the first with each number.
-fn batches_to_pay(report: Report) -> List<Group> {
-  var seen = Set<Int?>(), batches = List<Group>()
-  for batch in report.accepted("batch") {
-    if seen.add(batch.sequence) { batches.push(batch) }
-  }
+// A batch is known by the numbers in its header and in any around it.
+fn key_of(headers: [Text]) -> Text {
+  headers.map(line => {
+    :header(header) = classify(line) else panic("split only gives it headers")
+    "{header.sequence else panic("parse gives each header a number")}"
+  }).join("/")
+}
 
-  batches
+fn renumber(_header: Text, number: Int) -> Text? { "H,{number}" }
+
+// Keep `paid` between runs, so that no batch is paid twice when a file is resent.
+fn pass_on(layout: Layout, lines: [Text], edit paid: Set<Text>) -> Split<Text> {
+  parts = envelopes.split(layout, lines, classify, make_trailer, "batch", key_of, paid, renumber)
+  for batch in parts.passed { paid.add(batch.key) }
+  parts
 }
 
 fn main() {
@@ -43,21 +50,25 @@ fn main() {
     Level { name: "batch", controls: [Control("total", :sum("amount"))], numbering: :consecutive },
   ])
 
-  damaged: List<Text> = ["H,1", "D,5.00"]
-  sent_twice: List<Text> = ["H,2", "D,0.10", "D,0.20", "T,2,0.30", "H,3", "D,7", "T,3,7.00"]
-  lines = damaged + sent_twice + sent_twice
-  report = envelopes.check(layout, lines, classify)
+  damaged: List<Text> = ["H,1", "D,5", "T,1,5", "H,2", "D,6", "H,3", "D,7", "T,3,7"]
+  report = envelopes.check(layout, damaged, classify)
 
-  // record 3, in the batch from record 1: the trailer is missing
-  // record 10: the batch numbered 2 is out of sequence after 3
+  // record 6, in the batch from record 4: the trailer is missing
   for discrepancy in report.discrepancies { Console.print("{discrepancy}") }
-
-  // H,2 D,0.10 D,0.20 T,2,0.30
-  // H,3 D,7 T,3,7.00
-  for batch in batches_to_pay(report) { Console.print(lines[batch.start..batch.end].join(" ")) }
 
   // the layout has no level named bacth
   _ = report.rejected("bacth") catch error { Console.print("{error}") }
+
+  // H,1 D,5 T,1,5 H,2 D,7 T,2,7.00
+  var paid = Set<Text>()
+  Console.print(pass_on(layout, damaged, edit paid).records.join(" "))
+
+  // H,2 D,6 T,2,6
+  // held 2 details, in 2 places
+  resent: List<Text> = ["H,1", "D,5", "T,1,5", "H,2", "D,6", "T,2,6", "H,3", "D,7", "T,3,7"]
+  parts = pass_on(layout, resent, edit paid)
+  Console.print(parts.records.join(" "))
+  Console.print("held {parts.held_totals.details} details, in {parts.held.size} places")
 
   // H,7 D,1.25 D,2 T,7,3.25
   outgoing: List<Text> = ["H,7", "D,1.25", "D,2"]
@@ -65,13 +76,13 @@ fn main() {
 }
 ```
 
-demo/main.stet checks and writes batches inside a file, and tests/formats.tests describes X12 and NACHA.
+demo/main.stet splits batches inside a file, and tests/formats.tests describes X12 and NACHA.
 
 A group is accepted if it has its header and trailer, and no discrepancy at any depth. A rejected group doesn't affect its siblings, but it rejects every group around it. `report.is_clean()` says that the whole stream has no discrepancy.
 
 `report.accepted(level)` and `report.rejected(level)` list a level's groups. They fail with `UnknownLevel` if the layout has no level of that name, so a misspelling can't pass for good news. Names match whole, and case matters. The layout alone decides: a level that it has, with no group of that verdict, gives an empty list.
 
-**A batch that's sent twice is accepted twice,** since a gap or a repeat in sequence numbers is charged to the enclosing group, or to the stream at the outermost level. So keep track of the batches that you've acted on, as `batches_to_pay` does. If their numbers start again in each file, tell them apart by a field of the file's header too.
+**A batch that's sent twice is accepted twice,** since a gap or a repeat in sequence numbers is charged to the enclosing group, or to the stream at the outermost level. So use `split` to choose the batches to act on, as `pass_on` does. If their numbers start again in each file, put a field of the file's header in the key too.
 
 Don't rely on `:out_of_sequence` to find the repeats. Unless the level is `:unique`, it names only the header where the order breaks, so in 2, 3, 2, 3 it misses the second 3. And it never compares the batches of two files, so it may say nothing when a transfer is cut off and starts again.
 
@@ -98,8 +109,42 @@ An `Amount` has up to 18 decimal places, never overflows and is never rounded. M
 
 Reading one has a limit of 5,000 digits by default, and returns none for more. `read` counts the digits before the point, and `read_units` counts them all, leading zeros included. To lower the limit, pass `max_digits`, as in `Amount.read(field, max_digits: 20)` or `Amount.read_units(field, 2, max_digits: 20)`, and leave room for a trailer's totals. That's worth doing for files from others, since one long amount makes the later groups cost more memory. After a single amount of 5,000 digits, checking 200,000 small batches as a list took 492 MB instead of 97 MB.
 
+## Splitting
+`split` passes on the good groups of one level, once each, and accounts for the rest. That level's groups are the *units*, and the groups around them are their *envelopes*. After the layout, the records, the classifier and the trailer maker, it takes:
+
+| Argument | What it is |
+|-|-|
+| `level` | The name of any one level |
+| `key_of` | Gives a unit's key, from its envelopes' headers and its own, outermost first and as received |
+| `earlier_keys` | The keys that earlier calls passed. The package stores nothing, so save each key in `passed` |
+| `renumber` | Returns a header with a new number and no other change, or none to refuse |
+
+A unit is held for the first of these reasons that applies, and otherwise passes.
+1. `:rejected`: the check rejects it.
+2. `:bad_envelope`: one of its envelopes has lost its header, or that header lacks a required number, has an unknown amount, or has a number mismatch with its trailer. No other damage to an envelope holds a unit, even a lost trailer or a wrong total.
+3. `:repeat(key)`: its key was given, or has passed earlier in this call. Keys match exactly. A held unit doesn't use up its key, so a corrected copy can pass.
+
+A record outside every unit is held as a `:stray`, unless it's filler or an envelope level's header or trailer.
+
+| A `Split`'s field | What it holds |
+|-|-|
+| `records` | What goes out: the passed units in order, under their own envelopes' headers, with new trailers for those. An envelope with no passed unit is left out, as is filler outside units. It's empty if nothing passes |
+| `report` | The report that `check` gives. A repeat changes no verdict |
+| `passed` | Each passed unit's `start` and `end` in the input, its `key`, and its `old_sequence` and `new_sequence` |
+| `held` | Each held unit's or stray's `start` and `end`, and its `reason` |
+| `passed_totals`, `held_totals` | The number of `details`, and the `sum(name)` of each amount that a control adds up. They come from records, never trailers. Whatever didn't go out counts as held, even an amount in a header |
+
+A unit's or envelope's header keeps its number if that fits its level's rule after the siblings that went out before it. Otherwise it gets one more than their greatest or, with none before it, the level's required first. A renumbered unit gets a new trailer, and all else goes out as received.
+
+A call that fails passes nothing. It fails with `UnknownLevel` for a level that the layout lacks, and with a `WriteError` if a trailer can't be written. It fails with a `RenumberError` if a new number is refused or would overflow, or if a renumbered header reads back as anything but the old one with that number.
+
+A split has these limits:
+- **If one envelope's trailer and the next one's header are both lost, and no number shows it, all their units go under the first header.** Their keys are made from that header too, so a whole copy of the second envelope can pass its units again.
+- **A new number may repeat one that an earlier call sent,** since a call only knows the earlier keys. In the example, two different batches go out as `H,2`.
+- **An amount in an envelope's header goes out with every copy of that envelope in which a unit passes,** since only units have keys.
+
 ## Streams
-`check` and `add_trailers` take a whole list. For data that comes a record at a time, or a classifier that needs state, use these.
+`check`, `add_trailers` and `split` take a whole list. To check or write data that comes a record at a time, or with a classifier that needs state, use these.
 
 | Call | What it does |
 |-|-|
@@ -136,20 +181,28 @@ These hold for every layout and every stream of classified records that's given 
 
 For the same classifiers, if `add_trailers` succeeds, it returns the records that it was given, once each and in order, apart from trailers. So does `writer.write`. And once `write` or `end_group` has failed, every later `write`, `end_group` or `finish` fails with the same error.
 
+For the same classifiers, and the functions for keys and numbers that go with them, `split` fails if the layout lacks the level. If it succeeds:
+- Each unit that it lists as passed is a sound group of that level, so none is rejected.
+- No two of those are listed with the same key, and none with a key that was given. So no key passes twice across calls that are given the earlier keys.
+- The passed totals are those of the records that go out. With the held totals, they add up to exactly what was received, in details and in each sum.
+
+That the records which go out are those of the listed units, and that each key is made from the right headers, is only tested.
+
 The proofs start from what your classifier returns, so they don't cover it, or reading an `Amount` from text. They are about calls that return, and don't rule out a panic.
 
 ## What's checked at run time
-The writer reads back each record that it's about to return, including the trailers that your function makes, and fails if that finds a discrepancy. So a total that was cut to fit its field isn't sent. For the same classifiers, it's proved that no record skips that check. So a `Writer` never returns a record that would get a discrepancy, and what `add_trailers` returns is a sound stream.
+The writer reads back each record that it's about to return, including the trailers that your function makes, and fails if that finds a discrepancy. So a total that was cut to fit its field isn't sent. For the same classifiers, it's proved that no record skips that check. So a `Writer` never returns a record that would get a discrepancy, and what `add_trailers` returns is a sound stream. So is what `split` sends out, if anything. `split` also reads back each header that it has renumbered.
 
-Some indexes and counts in the checker's and the writer's own state are also checked as they run.
+Some indexes and counts in the package's own state are also checked as they run.
 
 ## What's only tested
 - Which discrepancies a damaged stream gets: their kinds, contents, owners and order, and the exact position of each.
 - Which rejected groups are listed, where each starts and ends, and the totals of one that has lost its header.
 - That the writer succeeds on sound input, keeps the trailers that it's given, and adds only the trailers that are due.
+- The rest of a split: that each unit passes unless a reason holds it, what's listed as held, the keys, which records go out and with what numbers, that the report is `check`'s, and when the call fails.
 - That `Layout` accepts the levels that make sense, and refuses the rest.
 - Reading, converting and printing amounts, finding a figure by its name, and the wording of messages.
-- That a million records go through, and that nothing panics.
+- That a million records go through, that 200,000 batches are split against a million keys in seconds, and that nothing panics.
 - That the example above pays each batch once (test/readme.sh).
 
-The first three are tested on generated layouts, which have every measure and option, with sound and damaged streams. Each whole report is compared with that of a slow, plain reader (tests/reference.tests).
+The first four are tested on generated layouts, which have every measure and option, with sound and damaged streams. Each whole report is compared with that of a slow, plain reader (tests/reference.tests), and each whole split with that of a slow, plain version (tests/split_reference.tests).

@@ -1,5 +1,5 @@
 // Checks nested headers and trailers in a stream of records against their declared counts, sums and
-// sequence numbers, and writes correct trailers for outgoing data.
+// sequence numbers, passes on the good groups, and writes correct trailers for outgoing data.
 
 pub module
 

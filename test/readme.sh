@@ -18,19 +18,30 @@ type Arrival { number: Number, is_whole: Bool }
 
 test "each batch that arrives whole is paid once, however it's resent" (
   numbering: envelopes.Numbering,
-  arrivals: List<Arrival>,
+  files: List<List<Arrival>>,
 ) {
-  var lines = List<Text>()
-  for arrival in arrivals {
-    lines.extend(["H,{arrival.number}", "D,5"])
-    if arrival.is_whole { lines.push("T,{arrival.number},5") }
+  layout = Layout([Level { name: "batch", controls: [Control("total", :sum("amount"))], numbering }])
+  var paid = Set<Text>(), sent = List<Text>()
+  for arrivals in files {
+    // Each batch's amount is its own number, which tells it apart once it has been renumbered.
+    var lines = List<Text>()
+    for arrival in arrivals {
+      lines.extend(["H,{arrival.number}", "D,{arrival.number}"])
+      if arrival.is_whole { lines.push("T,{arrival.number},{arrival.number}") }
+    }
+
+    // No number follows the largest Int, so such a call passes nothing.
+    parts = pass_on(layout, lines, edit paid) catch :overflow(_) {
+      expect numbering is :consecutive_from(first) and first > Int.max_value() - 5
+      return
+    }
+
+    sent.extend(parts.records)
   }
 
-  layout = Layout([Level { name: "batch", controls: [Control("total", :sum("amount"))], numbering }])
-  paid = batches_to_pay(envelopes.check(layout, lines, classify))
   for number in 1..=6 {
-    came_whole = arrivals.any(arrival => arrival.number == number and arrival.is_whole)
-    expect paid.count(batch => batch.sequence == number) == Int(came_whole)
+    came_whole = files.any(arrivals => arrivals.any(it => it.number == number and it.is_whole))
+    expect sent.count(line => line == "D,{number}") == Int(came_whole)
   }
 }
 END

@@ -211,3 +211,16 @@ test "a failure to renumber names the group, counting records from 1" {
   expect "{RenumberError.misread(group, 2)}"
     == "the batch from record 8 doesn't read back as its old header with the number 2"
 }
+
+// README.md gives these as limits.
+test "when a file's trailer and the next one's header are lost, only a number can show it" {
+  merged = "F,7 H,1 D,1 T,1,1 H,2 D,2 T,2,2 "
+  expect held(split(merged + "E,8,1,2")) == "2-4 bad envelope, 5-7 bad envelope"
+  expect out(split(merged)) == merged + "E,7,2,3.00"
+}
+
+test "a file header's amount goes out again with a corrected batch" {
+  parts = split("F,7,100 H,1 D,1 T,1,1 H,2 D,2 T,2,2 E,7,2,103", keys: "7/1")
+  expect out(parts) == "F,7,100 H,2 D,2 T,2,2 E,7,1,102.00"
+  expect totals(parts) == "1 for 102.00, 1 for 1.00"
+}
