@@ -41,10 +41,10 @@ pub fn Run.advance(edit self, numbering: Numbering, number: Int) -> Bool {
     @remembers(numbering) and result == is_in_sequence(numbering, old @numbers, number)
   }
 
-  fits = @admits(numbering, number)
+  // Adding a number also says whether it's new, which saves a second lookup.
+  fits = if numbering is :unique { @seen.add(number) } else { @admits(numbering, number) }
   @numbers = proof_only(@numbers + [number])
   @previous = number
-  if numbering is :unique { @seen.add(number) }
   fits
 }
 
