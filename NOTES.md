@@ -1,7 +1,7 @@
 # Notes
 
 ## Open questions about the spec
-1. Should an amount in an envelope's header go out only once? A split sends the header as received whenever a unit under it passes, and only units have keys. So if `F,7,100.00` is resent with one corrected batch, the 100.00 goes out again, and counts as passed in both calls. That's harmless for an opening balance, and not for a fee. README.md warns of it.
+1. What should a limit do to an envelope whose header carries an amount? The ticket gives each part the envelope's header, so `F,7,100.00` in three parts would send 300.00 where 100.00 came in, against rule 12. For now such a call fails with `LimitError.repeated_amount`, and passes nothing. To cut those envelopes, a split would need a way to make a header without its amount, or the owner's word that the amount may go out again.
 
 ## Rules that must always hold
 1. A group is accepted only if every count and sum in its trailer is exactly what its records add up to. Nothing is rounded, and nothing overflows.
@@ -16,6 +16,8 @@
 10. A split passes no rejected unit, and no key twice, in one call or across calls that are given the earlier keys.
 11. What a split sends out, if anything, checks clean.
 12. A split's passed and held totals add up to exactly what was received, in details and in each sum.
+13. No envelope goes out with more units directly in it than the split's limit.
+14. When a split with a limit succeeds, the same units pass as without one, in the same order and with the same keys.
 
 ## Other rules
 The owner has decided these:
@@ -25,6 +27,7 @@ The owner has decided these:
 - A sound group is accepted inside a rejected one, even if the outer header or trailer is lost.
 - An empty stream isn't clean.
 - An amount that no group around its record adds up is no discrepancy, so long as some level has a control for its name. The format states no total for it, so the sender did nothing wrong.
+- Only units have keys, so nothing recognizes a resent envelope. An amount in its header goes out again whenever a unit under that copy passes.
 
 The rest:
 - A header ends any open group of its own level or further in, and a trailer ends any further in. Those are rejected for their missing trailers.
@@ -42,3 +45,6 @@ The rest:
 - Each stray is listed on its own, even beside another. A header or trailer of a level that the layout lacks is a stray if it's outside every unit.
 - A split's sums include the amounts that only a hash total adds up, with all their digits. An amount that no control adds up is in neither sum.
 - A split only asks for the key of a unit that isn't rejected and has no bad envelope.
+- A level that the layout lacks is reported before a bad limit, and a limit below 1 before one on the outermost level. None of those depends on the records.
+- A header may go out in several parts if its amounts of each name add up to zero. One that only a hash total adds up counts too. Each header is judged alone, so two envelopes' amounts don't cancel.
+- Each part's header is made from the envelope's header as received, and a failure to renumber it names that envelope.
