@@ -8,6 +8,7 @@ import ./checker
 import ./discrepancy
 import ./kind
 import ./layout
+import ./limits
 import ./outgoing { Plan }
 import ./sequence
 import ./sorting
@@ -45,6 +46,7 @@ pub type HoldReason = sorting.HoldReason
 pub type Passed = outgoing.Passed
 pub type Totals = tally.Totals
 pub type RenumberError = outgoing.RenumberError
+pub type LimitError = limits.LimitError
 
 pub data Split<Record: Owned + Copy> {
   // What goes out: the passed units under their envelopes' headers, with new trailers for those.
@@ -121,6 +123,9 @@ pub fn add_trailers<Record: Owned + Copy>(
 // the key of each unit that passes, and give it to later calls among the earlier_keys.
 //
 // renumber returns a header with a new number and no other change, or none to refuse.
+//
+// limit is the most units that may go out in one envelope of the level directly around them. An
+// envelope with more goes out as several parts.
 pub fn split<Record: Owned + Copy>(
   layout: Layout,
   records: [Record],
@@ -130,7 +135,8 @@ pub fn split<Record: Owned + Copy>(
   key_of: pure fn([Record]) -> Text,
   earlier_keys: Set<Text>,
   renumber: pure fn(Record, Int) -> Record?,
-) -> Split<Record> fails UnknownLevel | RenumberError | WriteError {
+  limit: Int? = none,
+) -> Split<Record> fails UnknownLevel | LimitError | RenumberError | WriteError {
   spec kinds = records.map(old classify)
   claim if not layout.levels.any(it => it.name == level) { fails UnknownLevel { name: level } }
   claim if succeeds {
@@ -169,10 +175,15 @@ pub fn split<Record: Owned + Copy>(
   }
 
   depth = layout.depth_of(level) else fail UnknownLevel { name: level }
+  if limit is some(most) {
+    if most < 1 { fail LimitError.below_one(most) }
+    if depth == 0 { fail LimitError.outermost(level) }
+  }
+
   report = check(layout, records, classify)
   sorted = sorting.sort(layout, records, classify, report, depth, key_of, earlier_keys)
-  plan = Plan(layout.levels, records.size, sorted.passing)
-  gathered = outgoing.gather(layout, records, plan.fates, classify, renumber)
+  plan = Plan(layout.levels, records.size, sorted.passing, limit)
+  gathered = outgoing.gather(layout, records, plan, classify, renumber)
 
   // A writer refuses an empty stream.
   var output = List<Record>()

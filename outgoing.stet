@@ -45,31 +45,46 @@ fn describe(group: Owner) -> LogLine { "the {group.level} from record {i128(grou
 // A trailer that's made anew counts as left out.
 pub type Fate = left_out | sent | renumbered(Int)
 
+// A part of an envelope, other than its first. `header` is where the envelope's header is in the
+// input, and `new_number` is none if this part keeps its number.
+data Part { header: Size, new_number: Int? }
+
 pub type Plan {
   // One for each record of the input.
-  pub readonly fates: List<Fate>,
+  fates: List<Fate>,
+  // Each is under the position of its first unit.
+  later_parts: Map<Size, Part> = Map(),
   pub readonly passed: List<Passed> = [],
   // At each depth down to the units', those that have gone out under the latest envelope.
   siblings: List<Siblings> = [],
+  // The number of units in the latest part. An envelope that isn't cut is one part.
+  units_in_part: Int = 0,
 }
 
 // Takes the number of records in the input, and the units that pass, in order.
-pub fn Plan.new(levels: [Level], size: Size, units: [Unit]) -> Plan fails RenumberError {
+pub fn Plan.new(levels: [Level], size: Size, units: [Unit], limit: Int?) -> Plan
+    fails RenumberError {
   claim if succeeds {
     result.passed.size == units.size
       and every index, unit in units { is_listed_as(unit, result.passed[index]) }
   }
 
   var plan = Plan { fates: List.filled(size, Fate.left_out) }
-  for unit in units { plan.send(levels, unit) }
+  for unit in units { plan.send(levels, unit, limit) }
   plan
 }
 
-fn Plan.send(edit self, levels: [Level], unit: Unit) fails RenumberError {
+fn Plan.send(edit self, levels: [Level], unit: Unit, limit: Int?) fails RenumberError {
   for depth, envelope in unit.envelopes {
     // Its header goes out with the first of its units that passes.
-    if @fates[envelope.start] is :left_out { _ = @send_header(levels, depth, envelope) }
+    if @fates[envelope.start] is :left_out {
+      _ = @send_header(levels, depth, envelope)
+      @units_in_part = 0
+    }
   }
+
+  if @units_in_part == limit { @start_part(levels, unit) }
+  @units_in_part += 1
 
   Span { start, end, sequence: old_sequence } = unit.span
   new_sequence = @send_header(levels, unit.envelopes.size, unit.span)
@@ -78,18 +93,33 @@ fn Plan.send(edit self, levels: [Level], unit: Unit) fails RenumberError {
   @passed.push(Passed { start, end, key: unit.key, old_sequence, new_sequence })
 }
 
+fn Plan.start_part(edit self, levels: [Level], first: Unit) fails RenumberError {
+  envelope = first.envelopes.last() else panic("a limit is refused for the outermost level")
+  number = @add_sibling(levels, first.envelopes.size - 1, envelope)
+  new_number = if number == envelope.sequence { none } else { number }
+  @later_parts[first.span.start] = Part { header: envelope.start, new_number }
+  @units_in_part = 0
+}
+
 // Returns the number that the group goes out with.
 fn Plan.send_header(edit self, levels: [Level], depth: Size, group: Span) -> Int?
+    fails RenumberError {
+  number = @add_sibling(levels, depth, group)
+  @fates[group.start] = :sent
+  if number is some(new) and number != group.sequence { @fates[group.start] = :renumbered(new) }
+  number
+}
+
+// Returns the number that the group gets, after the siblings that have gone out.
+fn Plan.add_sibling(edit self, levels: [Level], depth: Size, group: Span) -> Int?
     fails RenumberError {
   // The groups inside this one start afresh.
   @siblings.truncate(depth + 1)
   @siblings.grow_to(depth + 1, Siblings(levels[depth].numbering))
 
-  @fates[group.start] = :sent
   received = try group.sequence
   number = @siblings[depth].add(received)
     else fail :overflow(Owner { level: levels[depth].name, start: group.start })
-  if number != received { @fates[group.start] = :renumbered(number) }
   number
 }
 
@@ -103,7 +133,7 @@ pub data Gathered<Record: Owned + Copy> {
 pub fn gather<Record: Owned + Copy>(
   layout: Layout,
   records: [Record],
-  fates: [Fate],
+  plan: Plan,
   classify: fn(Record) -> Kind,
   renumber: pure fn(Record, Int) -> Record?,
 ) -> Gathered<Record> fails RenumberError {
@@ -118,10 +148,14 @@ pub fn gather<Record: Owned + Copy>(
     invariant carry_the_same(layout, passed.added, sent.map(classify))
     invariant carry_the_same(layout, passed.added + held.added, records[..at].map(classify))
 
-    edit tally = if fates[at] is :left_out { held } else { passed }
+    if plan.later_parts.get(at) is some(part) {
+      sent.push(header_of(part, records, classify, renumber))
+    }
+
+    edit tally = if plan.fates[at] is :left_out { held } else { passed }
     tally.add(layout, classify(record))
 
-    match fates[at] {
+    match plan.fates[at] {
       :left_out => {}
       :sent => sent.push(record)
       :renumbered(number) => sent.push(renumbered(record, at, number, classify, renumber))
@@ -129,6 +163,17 @@ pub fn gather<Record: Owned + Copy>(
   }
 
   Gathered { sent, passed: passed.totals(layout), held: held.totals(layout) }
+}
+
+fn header_of<Record: Owned + Copy>(
+  part: Part,
+  records: [Record],
+  classify: fn(Record) -> Kind,
+  renumber: pure fn(Record, Int) -> Record?,
+) -> Record fails RenumberError {
+  header = records[part.header]
+  number = part.new_number else return header
+  renumbered(header, part.header, number, classify, renumber)
 }
 
 // The writer would accept a header whose amounts had changed, so this reads it back itself.

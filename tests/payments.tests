@@ -4,7 +4,7 @@
 //
 // A header may carry an amount, as in F,7,100.00. An amount that ends in ? has a name that no
 // control adds up. A number may be left blank, and X is the header of a level that the layout
-// lacks.
+// lacks. Where runs stand around the files, they go from R,1 to Z,1,1,5.00.
 
 import envelopes {
   Amount, Control, Figure, Header, Kind, Layout, Level, Numbering, Split, Totals, Trailer,
@@ -15,11 +15,12 @@ pub data Format {
   files: Numbering = :unchecked,
   batches: Numbering = :consecutive,
   files_allow_details: Bool = false,
+  has_runs: Bool = false,
 }
 
 pub fn Format.layout(self) -> Layout {
   total = Control("total", :sum("amount"))
-  layout_of([
+  var levels: List<Level> = [
     Level {
       name: "file",
       controls: [Control("batches", :groups("batch")), total],
@@ -27,7 +28,13 @@ pub fn Format.layout(self) -> Layout {
       allows_details: @files_allow_details,
     },
     Level { name: "batch", controls: [total], numbering: @batches },
-  ])
+  ]
+
+  if @has_runs {
+    levels.insert(0, Level { name: "run", controls: [Control("files", :groups("file")), total] })
+  }
+
+  layout_of(levels)
 }
 
 pub fn classify(line: Text) -> Kind { parse(line) else :unreadable(line) }
@@ -36,6 +43,7 @@ fn parse(line: Str) -> Kind? {
   match line.split(',').list() {
     ["#"] => :filler
     ["X"] => :header(Header { level: "crate" })
+    ["R", number] => :header(Header { level: "run", sequence: number.to_int() })
     ["F", number] => :header(Header { level: "file", sequence: number.to_int() })
     ["F", number, field] =>
       :header(Header { level: "file", sequence: number.to_int(), amounts: [try amount(field)] })
@@ -50,6 +58,11 @@ fn parse(line: Str) -> Kind? {
       level: "file",
       sequence: number.to_int(),
       figures: [try figure("batches", batches), try figure("total", total)],
+    })
+    ["Z", number, files, total] => :trailer(Trailer {
+      level: "run",
+      sequence: number.to_int(),
+      figures: [try figure("files", files), try figure("total", total)],
     })
     else => none
   }
@@ -69,6 +82,7 @@ pub fn make_trailer(_header: Text, trailer: Trailer) -> Text? {
   number = trailer.sequence.map(sequence => "{sequence}") else ""
   total = try trailer.figure("total")?.to_fixed(2)
   if trailer.level == "batch" { return "T,{number},{total}" }
+  if trailer.level == "run" { return "Z,{number},{try trailer.figure("files")},{total}" }
   "E,{number},{try trailer.figure("batches")},{total}"
 }
 
@@ -94,6 +108,7 @@ pub fn split(
   level: Str = "batch",
   take trailer_maker: fn(Text, Trailer) -> Text? = make_trailer,
   take renumberer: fn(Text, Int) -> Text? = renumber,
+  limit: Int? = none,
 ) -> Split<Text> {
   earlier_keys = Set.of(lines(keys))
   envelopes.split(
@@ -105,6 +120,7 @@ pub fn split(
     key_of,
     earlier_keys,
     renumberer,
+    limit,
   )
 }
 
