@@ -34,6 +34,9 @@ pub type Problem =
 // Identifies a group by its level and the position of its first record.
 pub data Owner { level: Text, start: Int }
 
+// This counts records from 1, as a Discrepancy's message does.
+internal fn Owner.describe(self) -> LogLine { "the {@level} from record {i128(@start) + 1}" }
+
 pub data Discrepancy {
   // The record where it was found, counting from 0. For a missing header or trailer, this is where
   // that should have been, so it may be just past the last record.

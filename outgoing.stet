@@ -2,9 +2,11 @@
 
 part proofs/outgoing
 
+import ./amount { Amount }
 import ./discrepancy { Owner }
 import ./kind { Header, Kind }
 import ./layout { Layout, Level }
+import ./limits { LimitError }
 import ./meaning { amount_sum, detail_count }
 import ./sequence { Siblings }
 import ./sorting { Span, Unit }
@@ -31,16 +33,13 @@ pub type RenumberError =
 pub RenumberError is Shown {
   fn text(self) -> LogLine {
     match self {
-      :overflow(group) => "{describe(group)} needs a new number, but that would overflow"
-      :refused(group, number) => "{describe(group)} can't be given the number {number}"
+      :overflow(group) => "{group.describe()} needs a new number, but that would overflow"
+      :refused(group, number) => "{group.describe()} can't be given the number {number}"
       :misread(group, number) =>
-        "{describe(group)} doesn't read back as its old header with the number {number}"
+        "{group.describe()} doesn't read back as its old header with the number {number}"
     }
   }
 }
-
-// This counts records from 1, as a Discrepancy's message does.
-fn describe(group: Owner) -> LogLine { "the {group.level} from record {i128(group.start) + 1}" }
 
 // A trailer that's made anew counts as left out.
 pub type Fate = left_out | sent | renumbered(Int)
@@ -136,7 +135,7 @@ pub fn gather<Record: Owned + Copy>(
   plan: Plan,
   classify: fn(Record) -> Kind,
   renumber: pure fn(Record, Int) -> Record?,
-) -> Gathered<Record> fails RenumberError {
+) -> Gathered<Record> fails LimitError | RenumberError {
   claim if succeeds { result.passed.are_of(layout, result.sent.map(classify)) }
   claim if succeeds {
     result.passed.add_up_to(result.held, layout, records.map(classify))
@@ -149,7 +148,7 @@ pub fn gather<Record: Owned + Copy>(
     invariant carry_the_same(layout, passed.added + held.added, records[..at].map(classify))
 
     if plan.later_parts.get(at) is some(part) {
-      sent.push(header_of(part, records, classify, renumber))
+      sent.push(header_of(part, layout, records, classify, renumber))
     }
 
     edit tally = if plan.fates[at] is :left_out { held } else { passed }
@@ -165,15 +164,27 @@ pub fn gather<Record: Owned + Copy>(
   Gathered { sent, passed: passed.totals(layout), held: held.totals(layout) }
 }
 
+// Each copy of a header counts toward the sums. So if it has an amount, another copy would send out
+// more than was received.
 fn header_of<Record: Owned + Copy>(
   part: Part,
+  layout: Layout,
   records: [Record],
   classify: fn(Record) -> Kind,
   renumber: pure fn(Record, Int) -> Record?,
-) -> Record fails RenumberError {
-  header = records[part.header]
-  number = part.new_number else return header
-  renumbered(header, part.header, number, classify, renumber)
+) -> Record fails LimitError | RenumberError {
+  record = records[part.header]
+  kind = classify(record)
+  :header(header) = kind else panic("a unit only passes if its envelopes have headers")
+
+  var tally = Tally(layout)
+  tally.add(layout, kind)
+  if tally.totals(layout).sums.first_where(sum => sum.value != Amount.zero()) is some(sum) {
+    fail LimitError.repeated_amount(Owner { level: header.level, start: part.header }, sum.name)
+  }
+
+  number = part.new_number else return record
+  renumbered(record, part.header, number, classify, renumber)
 }
 
 // The writer would accept a header whose amounts had changed, so this reads it back itself.

@@ -123,8 +123,34 @@ test "no part goes out if no batch passes" {
   expect split(five, keys: "7/1 7/2 7/3 7/4 7/5", limit: 2).records.is_empty()
 }
 
+test "a split fails rather than send a header's amount in each part" {
+  records = expand("F,6 B,1,1.00 F,7,{each("100.00", "-0.01")} B,1,1.00 B,2,2.00 B,3,3.00")
+  format = Format { files: each(:unchecked, :unique) }
+  expect split(records, format, limit: 2) fails :repeated_amount(
+    Owner { level: "file", start: 4 },
+    "amount",
+  )
+}
+
+test "a header's amount is no obstacle if its file goes out whole" {
+  records = expand("F,7,100.00 B,1,1.00 B,2,2.00 B,3,3.00 E,7,3,106.00 F,8 B,1,4 B,2,5 B,3,6")
+  parts = split(records, keys: "7/1", limit: 2)
+  expect out(parts) == expand(
+    "F,7,100.00 B,2,2.00 B,3,3.00 E,7,2,105.00 F,8 B,1,4 B,2,5 E,8,2,9.00 F,8 B,3,6 E,8,1,6.00"
+  )
+  expect totals(parts) == "5 for 120.00, 1 for 1.00"
+}
+
+test "a header whose amount is zero goes out in each part" {
+  parts = split(expand("F,7,0.00 B,1,1.00 B,2,2.00 E,7,2,3.00"), limit: 1)
+  expect out(parts) == expand("F,7,0.00 B,1,1.00 E,7,1,1.00 F,7,0.00 B,2,2.00 E,7,1,2.00")
+  expect totals(parts) == "2 for 3.00, 0 for 0.00"
+}
+
 test "a refused limit says why" {
   expect "{LimitError.below_one(0)}" == "a limit has to be at least 1, but it's 0"
   expect "{LimitError.outermost("file")}"
     == "a limit needs an envelope, but nothing stands around a file"
+  expect "{LimitError.repeated_amount(Owner { level: "file", start: 4 }, "fee")}"
+    == "the file from record 5 can't go out in parts, since each would repeat its header's fee"
 }
