@@ -1,6 +1,6 @@
 // Tries `split` on generated layouts and streams, with each level as the units.
 
-import envelopes { Amount, Kind, Level, Split, Totals }
+import envelopes { Amount, Figure, Kind, Level, Split, Totals }
 import random { Rng }
 import ./generated { any_levels, any_record, damage, sound_stream }
 import ./reference { expected_report, sum_of, summed_names }
@@ -11,9 +11,25 @@ fn lines_of(kinds: [Kind]) -> List<Line> {
   List.filled_by(kinds.size, at => Line { kind: kinds[at], note: "{at}" })
 }
 
-fn split(levels: List<Level>, lines: [Line], depth: Int, keys: Set<Text>) -> Split<Line> {
+fn split(
+  levels: List<Level>,
+  lines: [Line],
+  depth: Int,
+  keys: Set<Text>,
+  limit: Int? = none,
+) -> Split<Line> {
   level = levels[depth].name
-  envelopes.split(layout_of(levels), lines, classify, make_trailer, level, key_of, keys, renumber)
+  envelopes.split(
+    layout_of(levels),
+    lines,
+    classify,
+    make_trailer,
+    level,
+    key_of,
+    keys,
+    renumber,
+    limit,
+  )
 }
 
 fn are_totals_of(totals: Totals, levels: [Level], kinds: [Kind]) -> Bool {
@@ -24,11 +40,17 @@ fn are_totals_of(totals: Totals, levels: [Level], kinds: [Kind]) -> Bool {
 }
 
 // Returns the keys that passed.
-fn expect_agreement(levels: List<Level>, kinds: [Kind], depth: Int, keys: Set<Text>) -> List<Text> {
+fn expect_agreement(
+  levels: List<Level>,
+  kinds: [Kind],
+  depth: Int,
+  keys: Set<Text>,
+  limit: Int? = none,
+) -> List<Text> {
   lines = lines_of(kinds)
-  expected = expected_split(levels, lines, depth, keys) else {
+  expected = expected_split(levels, lines, depth, keys, limit) else {
     overflowed = {
-      _ = split(levels, lines, depth, keys)
+      _ = split(levels, lines, depth, keys, limit)
       false
     } catch :overflow(_) {
       true
@@ -38,7 +60,12 @@ fn expect_agreement(levels: List<Level>, kinds: [Kind], depth: Int, keys: Set<Te
     return []
   }
 
-  parts = split(levels, lines, depth, keys)
+  if expected.repeated_amount() is some((envelope, name)) {
+    expect split(levels, lines, depth, keys, limit) fails :repeated_amount(envelope, name)
+    return []
+  }
+
+  parts = split(levels, lines, depth, keys, limit)
   expect parts.passed == expected.passed
   expect parts.held == expected.held
   expect parts.records == expected.records
@@ -132,4 +159,72 @@ test "the damage causes each reason to hold, and renumbers units and envelopes" 
   }
 
   expect seen.size == 6
+}
+
+data Limited { levels: List<Level>, kinds: List<Kind>, depth: Int, limit: Int }
+
+fn any_limited(edit rng: Rng) -> Limited {
+  var levels = any_levels(edit rng)
+  while levels.size == 1 { levels = any_levels(edit rng) }
+  depth = rng.between(1, levels.size - 1)
+  var kinds = sound_stream(edit rng, levels)
+
+  // Most headers have an amount, which would fail most calls. So this cancels some of them out.
+  for edit kind in kinds {
+    if edit kind is :header(header) and header.level == levels[depth - 1].name and rng.chance(0.8) {
+      header.amounts.append(header.amounts.map(it => Figure(it.name, Amount.zero().sub(it.value))))
+    }
+  }
+
+  Limited { levels, kinds, depth, limit: rng.between(1, 2) }
+}
+
+test "a split with a limit is exactly the one that's due, as a stream is damaged" (seed: u64) {
+  var rng = random.new(seed), it = any_limited(edit rng), keys = Set<Text>()
+  for _ in 0..3 {
+    passed = expect_agreement(it.levels, it.kinds, it.depth, keys, it.limit)
+    keys = Set.of(passed.filter(_ => rng.chance(0.3)))
+    damage(edit rng, edit it.kinds)
+  }
+}
+
+// This doesn't use the reference's split.
+test "a limit overfills no envelope, and changes neither what passes nor its totals" (seed: u64) {
+  var rng = random.new(seed), it = any_limited(edit rng)
+  for _ in 0..rng.below(3) { damage(edit rng, edit it.kinds) }
+  lines = lines_of(it.kinds)
+  (whole, limited) = {
+    (split(it.levels, lines, it.depth, Set()), split(it.levels, lines, it.depth, Set(), it.limit))
+  } catch :overflow(_) | :repeated_amount(_, _) {
+    return
+  }
+
+  expect limited.passed.map(unit => (unit.start, unit.end, unit.key))
+    == whole.passed.map(unit => (unit.start, unit.end, unit.key))
+  expect limited.held == whole.held and limited.report == whole.report
+  expect limited.passed_totals == whole.passed_totals and limited.held_totals == whole.held_totals
+
+  report = envelopes.check(layout_of(it.levels), limited.records, classify)
+  units = report.accepted(it.levels[it.depth].name)
+  expect units.size == whole.passed.size
+  for envelope in report.accepted(it.levels[it.depth - 1].name) {
+    expect 1 <= units.count(unit => envelope.start < unit.start < envelope.end) <= it.limit
+  }
+}
+
+test "the limits cut envelopes at each depth, and some are refused for their amounts" {
+  set_time_limit(120s)
+  var rng = random.new(1), seen = Set<Text>()
+  for _ in 0..100 {
+    it = any_limited(edit rng)
+    expected =
+      expected_split(it.levels, lines_of(it.kinds), it.depth, Set(), it.limit) else continue
+    if expected.repeated_amount() is not none {
+      seen.add("refused")
+    } else {
+      for envelope in expected.cut { seen.add(envelope.level) }
+    }
+  }
+
+  expect seen == Set.of(["refused", "file", "batch", "box"])
 }

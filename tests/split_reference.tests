@@ -1,10 +1,10 @@
-// A slow, plain version of `split`, written from the ticket's words.
+// A slow, plain version of `split`, written from the tickets' words.
 //
 // It gets its groups from the reference reader. Where the package goes by an envelope's
 // discrepancies, this looks at its records, and it builds the output by recursion, with no Writer.
 
-import envelopes { Header, Held, HoldReason, Kind, Level, Numbering, Passed, Trailer }
-import ./reference { Verdict, expected_report, is_in_sequence, summed_names, totals_of }
+import envelopes { Header, Held, HoldReason, Kind, Level, Numbering, Owner, Passed, Trailer }
+import ./reference { Verdict, expected_report, is_in_sequence, sum_of, summed_names, totals_of }
 
 // The note stands for the fields that a classifier ignores, and shows where a record came from.
 pub data Line { kind: Kind, note: Text }
@@ -33,12 +33,15 @@ pub data Model {
   levels: List<Level>,
   lines: List<Line>,
   unit_depth: Int,
+  limit: Int?,
   groups: List<Verdict>,
   records: List<Line> = [],
   passed: List<Passed> = [],
   held: List<Held> = [],
   // The positions in the input of the records that went out, renumbered or not.
   sent: Set<Int> = Set(),
+  // The envelopes that went out in more than one part.
+  cut: List<Owner> = [],
 }
 
 // Returns none if a new number would overflow.
@@ -47,9 +50,10 @@ pub fn expected_split(
   lines: List<Line>,
   unit_depth: Int,
   keys: Set<Text>,
+  limit: Int? = none,
 ) -> Model? {
   groups = expected_report(levels, lines.map(classify)).groups
-  var model = Model { levels, lines, unit_depth, groups }
+  var model = Model { levels, lines, unit_depth, limit, groups }
   for at in 0..lines.size { model.sort(at, keys) }
   model.records = try model.send(0, 0, lines.size)
   model
@@ -120,33 +124,66 @@ fn Model.is_bad(self, level: Level, envelope: Verdict) -> Bool {
 fn Model.send(edit self, depth: Int, start: Int, end: Int) -> List<Line>? {
   level = @levels[depth]
   var output = List<Line>(), numbers = List<Int>()
-  for group in @groups.filter(it => it.level == level.name and start <= it.start < end) {
-    first_unit = @passed.find_where(unit => group.start <= unit.start < group.end) else continue
-    var own: List<Line> = [@lines[group.start]], sequence = group.sequence
-    if group.sequence is some(received) {
-      number = try outgoing_number(level.numbering, numbers, received)
-      numbers.push(number)
-      sequence = number
-      if number != received { own[0] = try renumber(own[0], number) }
-    }
+  for group in @groups.filter(it => it.level == level.name and it.start < end and start < it.end) {
+    var units = @passed.filter(unit => max(start, group.start) <= unit.start < min(end, group.end))
+    if units.is_empty() { continue }
 
-    @sent.add(group.start)
-    if depth < @unit_depth {
-      own.append(try @send(depth + 1, group.start, group.end))
-    } else {
-      own.extend(@lines[group.start + 1..group.end - 1])
-      for at in group.start..group.end { @sent.add(at) }
-      @passed[first_unit].new_sequence = sequence
+    room = if depth == @unit_depth - 1 and @limit is some(most) { most } else { units.size }
+    if units.size > room { @cut.push(Owner { level: level.name, start: group.start }) }
+    while not units.is_empty() {
+      rest = units.split_off(min(room, units.size))
+      output.append(try @send_part(depth, group, units, edit numbers))
+      units = rest
     }
-
-    keeps_trailer = depth == @unit_depth and sequence == group.sequence
-    own.push(
-      if keeps_trailer { @lines[group.end - 1] } else { try new_trailer(level, own, sequence) }
-    )
-    output.append(own)
   }
 
   output
+}
+
+// Returns a group with just these of its units, after siblings that went out with these numbers.
+fn Model.send_part(
+  edit self,
+  depth: Int,
+  group: Verdict,
+  units: [Passed],
+  edit numbers: List<Int>,
+) -> List<Line>? {
+  level = @levels[depth]
+  var own: List<Line> = [@lines[group.start]], sequence = group.sequence
+  if group.sequence is some(received) {
+    number = try outgoing_number(level.numbering, numbers, received)
+    numbers.push(number)
+    sequence = number
+    if number != received { own[0] = try renumber(own[0], number) }
+  }
+
+  @sent.add(group.start)
+  if depth < @unit_depth {
+    own.append(try @send(depth + 1, units[0].start, units[units.size - 1].end))
+  } else {
+    own.extend(@lines[group.start + 1..group.end - 1])
+    for at in group.start..group.end { @sent.add(at) }
+    for edit unit in @passed {
+      if unit.start == group.start { unit.new_sequence = sequence }
+    }
+  }
+
+  keeps_trailer = depth == @unit_depth and sequence == group.sequence
+  own.push(
+    if keeps_trailer { @lines[group.end - 1] } else { try new_trailer(level, own, sequence) }
+  )
+  own
+}
+
+// Returns the first envelope that would send an amount more than once, and that amount's name.
+pub fn Model.repeated_amount(self) -> (Owner, Text)? {
+  for envelope in @cut {
+    for name in summed_names(@levels) {
+      if sum_of([@lines[envelope.start].kind], name) != 0 { return (envelope, name) }
+    }
+  }
+
+  none
 }
 
 fn outgoing_number(numbering: Numbering, earlier: [Int], received: Int) -> Int? {
