@@ -1,11 +1,14 @@
 // Splits a file of 200,000 batches against a million earlier keys, which hold every other batch.
+// Then it cuts the whole file into parts of 1,000 batches, and of one.
 
-import envelopes { Amount, Control, Figure, Header, Held, Kind, Layout, Level, Passed, Trailer }
+import envelopes {
+  Amount, Control, Figure, Header, Held, Kind, Layout, Level, Passed, Split, Trailer,
+}
 
 const batches = 200_000
 const other_keys = 900_000
 
-// It has to take a few seconds at most. This leaves room for a slow, busy machine.
+// Each split has to take a few seconds at most. This leaves room for a slow, busy machine.
 const time_limit = 15s
 
 fn classify(line: Text) -> Kind { parse(line) else :unreadable(line) }
@@ -48,24 +51,44 @@ fn file_of(first: Int, last: Int, trailer: Str) -> List<Text> {
   lines
 }
 
-fn main() {
+fn timed_split(lines: [Text], keys: Set<Text>, limit: Int?) -> Split<Text> {
   total = Control("total", :sum("amount"))
   layout = Layout([
     Level { name: "file", controls: [Control("batches", :groups("batch")), total] },
     Level { name: "batch", controls: [total], numbering: :consecutive },
   ])
 
+  began = Clock.monotonic()
+  parts =
+    envelopes.split(layout, lines, classify, make_trailer, "batch", key_of, keys, renumber, limit)
+  elapsed = Clock.monotonic() - began
+  Console.print("The split took {elapsed}.")
+  if elapsed > time_limit { panic("the split is too slow") }
+  parts
+}
+
+fn main() {
   lines = file_of(1, batches, "E,7,200000,2000.00")
+  against_keys(lines)
+  in_parts(lines, 1000, "E,7,1000,10.00")
+  in_parts(lines, 1, "E,7,1,0.01")
+}
+
+fn in_parts(lines: [Text], limit: Int, trailer: Str) {
+  var expected = List<Text>()
+  for part in 0..batches / limit {
+    expected.append(file_of(part * limit + 1, (part + 1) * limit, trailer))
+  }
+
+  if timed_split(lines, Set(), limit).records != expected { panic("the parts are wrong") }
+}
+
+fn against_keys(lines: [Text]) {
   var keys = Set<Text>()
   for number in 1..=batches by 2 { keys.add("7/{number}") }
   for number in 1..=other_keys { keys.add("6/{number}") }
 
-  began = Clock.monotonic()
-  parts = envelopes.split(layout, lines, classify, make_trailer, "batch", key_of, keys, renumber)
-  elapsed = Clock.monotonic() - began
-  Console.print("The split took {elapsed}.")
-  if elapsed > time_limit { panic("the split is too slow") }
-
+  parts = timed_split(lines, keys, none)
   if parts.records != file_of(2, 100_001, "E,7,100000,1000.00") { panic("the output is wrong") }
 
   held = List.filled_by(batches / 2, pair => {
