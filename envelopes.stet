@@ -174,6 +174,32 @@ pub fn split<Record: Owned + Copy>(
     result.passed_totals.add_up_to(result.held_totals, layout, kinds)
   }
 
+  // A bad limit is refused, and no envelope goes out with more units than the limit.
+  claim if succeeds and limit is some(most) {
+    most >= 1
+      and layout.depth_of(level) is some(depth)
+      and depth >= 1
+      and limits.keeps_to(
+        most,
+        result.records.map(old classify),
+        layout.levels[depth - 1].name,
+        layout.levels[depth].name,
+      )
+  }
+
+  // The units that pass or are held are just those that `sort` chose, and it isn't given the limit.
+  claim if succeeds {
+    any sorting.sort<Record>(report: report, earlier_keys: keys) returned sorted {
+      report == result.report
+        and keys == earlier_keys
+        and result.held == sorted.held
+        and result.passed.size == sorted.passing.size
+        and every index, unit in sorted.passing {
+          outgoing.is_listed_as(unit, result.passed[index])
+        }
+    }
+  }
+
   depth = layout.depth_of(level) else fail UnknownLevel { name: level }
   if limit is some(most) {
     if most < 1 { fail LimitError.below_one(most) }
@@ -191,6 +217,13 @@ pub fn split<Record: Owned + Copy>(
     output = add_trailers(layout, gathered.sent, classify, make_trailer)
     proof outgoing.trailers_carry_nothing(layout, gathered.sent, old classify)
     proof outgoing.trailers_carry_nothing(layout, output, old classify)
+  }
+
+  if limit is some(most) {
+    (envelope, unit) = (layout.levels[depth - 1], layout.levels[depth])
+    if not limits.is_kept(most, output, classify, envelope.name, unit.name) {
+      panic("the plan keeps each part within the limit")
+    }
   }
 
   Split {

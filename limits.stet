@@ -1,6 +1,8 @@
 // A limit on the units that go out in one envelope, and why a split may refuse it.
 
 import ./discrepancy { Owner }
+import ./kind { Kind }
+import ./meaning { header_count }
 
 pub type LimitError =
   // No unit would fit.
@@ -19,4 +21,50 @@ pub LimitError is Shown {
         "{envelope.describe()} can't go out in parts, since each would repeat its header's {name}"
     }
   }
+}
+
+// For claims: whether no stretch of these records has more units than the limit, unless an envelope
+// opens within it. The inside of an envelope is such a stretch.
+pub spec fn keeps_to(limit: Int, kinds: [Kind], envelope_level: Text, unit_level: Text) -> Bool {
+  every end in 0..=kinds.size {
+    every start in 0..=end {
+      header_count(kinds[start..end], envelope_level) > 0
+        or header_count(kinds[start..end], unit_level) <= limit
+    }
+  }
+}
+
+// Counts the units in each outgoing envelope as a receiver would, without regard to the plan.
+pub fn is_kept<Record>(
+  limit: Int,
+  records: [Record],
+  classify: fn(Record) -> Kind,
+  envelope_level: Text,
+  unit_level: Text,
+) -> Bool {
+  require limit >= 1
+
+  spec kinds = records.map(classify)
+  claim if result { keeps_to(limit, kinds, envelope_level, unit_level) }
+
+  var units = 0
+  for at, record in records {
+    invariant 0 <= units <= limit
+    invariant every start in 0..=at {
+      header_count(kinds[start..at], envelope_level) > 0
+        or header_count(kinds[start..at], unit_level) <= units
+    }
+
+    invariant keeps_to(limit, kinds[..at], envelope_level, unit_level)
+
+    :header(header) = classify(record) else continue
+    if header.level == envelope_level {
+      units = 0
+    } else if header.level == unit_level {
+      if units == limit { return false }
+      units += 1
+    }
+  }
+
+  true
 }
