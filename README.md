@@ -118,6 +118,7 @@ Reading one has a limit of 5,000 digits by default, and returns none for more. `
 | `key_of` | Gives a unit's key, from its envelopes' headers and its own, outermost first and as received |
 | `earlier_keys` | The keys that earlier calls passed. The package stores nothing, so save each key in `passed` |
 | `renumber` | Returns a header with a new number and no other change, or none to refuse |
+| `limit` | Optional: the most units that may go out in one envelope of the level directly around them |
 
 A unit is held for the first of these reasons that applies, and otherwise passes.
 1. `:rejected`: the check rejects it.
@@ -136,12 +137,28 @@ A record outside every unit is held as a `:stray`, unless it's filler or an enve
 
 A unit's or envelope's header keeps its number if that fits its level's rule after the siblings that went out before it. Otherwise it gets one more than their greatest or, with none before it, the level's required first. A renumbered unit gets a new trailer, and all else goes out as received.
 
-A call that fails passes nothing. It fails with `UnknownLevel` for a level that the layout lacks, and with a `WriteError` if a trailer can't be written. It fails with a `RenumberError` if a new number is refused or would overflow, or if a renumbered header reads back as anything but the old one with that number.
+A call that fails passes nothing. It fails with `UnknownLevel` for a level that the layout lacks, and with a `WriteError` if a trailer can't be written. It fails with a `RenumberError` if a new number is refused or would overflow, or if a renumbered header reads back as anything but the old one with that number. With a limit, it can also fail with a `LimitError`, as described below.
 
 A split has these limits:
 - **If one envelope's trailer and the next one's header are both lost, and no number shows it, all their units go under the first header.** Their keys are made from that header too, so a whole copy of the second envelope can pass its units again.
 - **A new number may repeat one that an earlier call sent,** since a call only knows the earlier keys. In the example, two different batches go out as `H,2`.
 - **An amount in an envelope's header goes out with every copy of that envelope in which a unit passes,** since only units have keys.
+
+### Limiting the units in an envelope
+If a receiver takes at most 500 batches in a file, add `limit: 500` to the call. A file with more passed batches then goes out as several *parts*, in order, each full but the last. Held units take up no room, and units from different envelopes never share a part.
+
+- Each part has the envelope's header, and a new trailer of its own.
+- The parts are siblings. They stay inside any outer envelopes, whose trailers count each part as a group.
+- Numbers follow the rule above, with the same failures. So parts of file 7 are all numbered 7 if files are `:unchecked`, and 7, 8, 9 if they're `:consecutive`, after which a received file 8 becomes 10. The units in each part start afresh.
+- The same units pass as without a limit, with the same keys, and the report, the held list and the totals don't change. A unit's `new_sequence` is its number in its part.
+
+| A `LimitError` | When the call fails with it |
+|-|-|
+| `:below_one(limit)` | The limit is below 1 |
+| `:outermost(level)` | The units are the outermost level, so nothing stands around them |
+| `:repeated_amount(envelope, name)` | An envelope needs more than one part, and its header's amounts of that name don't come to zero |
+
+**An envelope whose header carries an amount can't be cut,** even if only a hash total adds that amount up. Three parts under `F,7,100.00` would send 300.00 where 100.00 came in. It still goes out if its passed units fit in one part.
 
 ## Streams
 `check`, `add_trailers` and `split` take a whole list. To check or write data that comes a record at a time, or with a classifier that needs state, use these.
@@ -184,7 +201,9 @@ For the same classifiers, if `add_trailers` succeeds, it returns the records tha
 For the same classifiers, and the functions for keys and numbers that go with them, `split` fails if the layout lacks the level. If it succeeds:
 - Each unit that it lists as passed is a sound group of that level, so none is rejected.
 - No two of those are listed with the same key, and none with a key that was given. So no key passes twice across calls that are given the earlier keys.
-- The passed totals are those of the records that go out. With the held totals, they add up to exactly what was received, in details and in each sum.
+- The passed totals are those of the records that go out. With the held totals, they add up to exactly what was received, in details and in each sum. That holds with a limit too.
+- Any limit was at least 1, and the units weren't the outermost level.
+- The units listed as passed, with their order and keys, and the held list are just those chosen by a step that isn't given the limit.
 
 That the records which go out are those of the listed units, and that each key is made from the right headers, is only tested.
 
@@ -193,16 +212,18 @@ The proofs start from what your classifier returns, so they don't cover it, or r
 ## What's checked at run time
 The writer reads back each record that it's about to return, including the trailers that your function makes, and fails if that finds a discrepancy. So a total that was cut to fit its field isn't sent. For the same classifiers, it's proved that no record skips that check. So a `Writer` never returns a record that would get a discrepancy, and what `add_trailers` returns is a sound stream. So is what `split` sends out, if anything. `split` also reads back each header that it has renumbered.
 
+A split with a limit counts the units in each envelope of its output, and would panic if one had too many. For the same classifiers, it's proved that this check lets no envelope go out with more units than the limit.
+
 Some indexes and counts in the package's own state are also checked as they run.
 
 ## What's only tested
 - Which discrepancies a damaged stream gets: their kinds, contents, owners and order, and the exact position of each.
 - Which rejected groups are listed, where each starts and ends, and the totals of one that has lost its header.
 - That the writer succeeds on sound input, keeps the trailers that it's given, and adds only the trailers that are due.
-- The rest of a split: that each unit passes unless a reason holds it, what's listed as held, the keys, which records go out and with what numbers, that the report is `check`'s, and when the call fails.
+- The rest of a split: that each unit passes unless a reason holds it, what's listed as held, the keys, which records go out, in which parts and with what numbers, that the report is `check`'s, and when the call fails.
 - That `Layout` accepts the levels that make sense, and refuses the rest.
 - Reading, converting and printing amounts, finding a figure by its name, and the wording of messages.
-- That a million records go through, that 200,000 batches are split against a million keys in seconds, and that nothing panics.
+- That a million records go through, that 200,000 batches are split against a million keys or into as many parts in seconds, and that nothing panics.
 - That the example above pays each batch once (test/readme.sh).
 
 The first four are tested on generated layouts, which have every measure and option, with sound and damaged streams. Each whole report is compared with that of a slow, plain reader (tests/reference.tests), and each whole split with that of a slow, plain version (tests/split_reference.tests).
