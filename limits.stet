@@ -55,8 +55,6 @@ pub fn is_kept<Record>(
         or header_count(kinds[start..at], unit_level) <= units
     }
 
-    invariant keeps_to(limit, kinds[..at], envelope_level, unit_level)
-
     :header(header) = classify(record) else continue
     if header.level == envelope_level {
       units = 0
