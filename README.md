@@ -178,6 +178,10 @@ Once a Writer's call has failed, every later call fails with the same error, sin
 Memory only grows with the discrepancies, and with the sequence numbers of a `:unique` level.
 
 ## What's proved
+The proofs start from what a classifier returns, so they don't cover classifying a record, or reading an `Amount` from text. They are about calls that return, and don't rule out a panic.
+
+A `Checker` is proved for every layout and every stream. `check`, `split`, `add_trailers` and `Writer` also take your functions, such as the classifier. They are proved for every layout and stream too, but only with the functions in demo/ and test/. Yours go through the same code, with no proof of their own.
+
 A group is *sound* if, going by its own records alone:
 - It runs from a header of its level to a trailer of its level.
 - That trailer states each of the level's controls and nothing else, and each is exactly what the records add up to. If it gives or has to give a sequence number, that's its header's.
@@ -186,7 +190,7 @@ A group is *sound* if, going by its own records alone:
 
 A stream is sound if it has only filler and one or more sound groups of the outermost level, whose numbers keep to the rule. soundness.stet has these definitions, and promises.stet has the claims.
 
-These hold for every layout and every stream of classified records that's given to a `Checker`. They are also proved of `check`, for the classifiers in demo/ and test/.
+When you check a stream, with `check` or a `Checker`:
 - Every sound group is accepted, and no other is. So a group that lacks its trailer is never accepted, and nothing before or after a group changes its verdict.
 - A report is clean if the stream is sound, and only then.
 - A group lists every discrepancy found after its first record and up to its last, and all those of the groups that closed inside it. The report lists all those of every group.
@@ -196,23 +200,26 @@ These hold for every layout and every stream of classified records that's given 
 - No group is empty or reported twice.
 - `accepted` and `rejected` fail if the layout lacks the level, with an error that holds the name. Otherwise they give just the report's groups of that level and verdict, once each.
 
-For the same classifiers, if `add_trailers` succeeds, it returns the records that it was given, once each and in order, apart from trailers. So does `writer.write`. And once `write` or `end_group` has failed, every later `write`, `end_group` or `finish` fails with the same error.
+When you write:
+- If `add_trailers` or `writer.write` succeeds, it returns the records that it was given, once each and in order, apart from trailers.
+- Once `write` or `end_group` has failed, every later `write`, `end_group` or `finish` fails with the same error.
 
-For the same classifiers, and the functions for keys and numbers that go with them, `split` fails if the layout lacks the level. If it succeeds:
+`split` fails if the layout lacks the level, or if it's given a limit that's below 1 or on the outermost level. When it succeeds, with a limit or without:
 - Each unit that it lists as passed is a sound group of that level, so none is rejected.
 - No two of those are listed with the same key, and none with a key that was given. So no key passes twice across calls that are given the earlier keys.
-- The passed totals are those of the records that go out. With the held totals, they add up to exactly what was received, in details and in each sum. That holds with a limit too.
-- Any limit was at least 1, and the units weren't the outermost level.
-- The units listed as passed, with their order and keys, and the held list are just those chosen by a step that isn't given the limit.
+- The passed totals are those of the records that go out. With the held totals, they add up to exactly what was received, in details and in each sum.
 
-That the records which go out are those of the listed units, and that each key is made from the right headers, is only tested.
-
-The proofs start from what your classifier returns, so they don't cover it, or reading an `Amount` from text. They are about calls that return, and don't rule out a panic.
+These rules of a split are only tested:
+- The records that go out are those of the units listed as passed, and each key is made from the right headers. Paying each batch once depends on both.
+- A unit in a bad envelope is held, and a unit with no reason to be held passes.
+- A limit doesn't change which units pass or are held, or their keys. The proof covers only part of this: cutting the chosen units into parts doesn't change which are listed, their order or their keys.
 
 ## What's checked at run time
-The writer reads back each record that it's about to return, including the trailers that your function makes, and fails if that finds a discrepancy. So a total that was cut to fit its field isn't sent. For the same classifiers, it's proved that no record skips that check. So a `Writer` never returns a record that would get a discrepancy, and what `add_trailers` returns is a sound stream. So is what `split` sends out, if anything. `split` also reads back each header that it has renumbered.
+The writer reads back each record that it's about to return, including the trailers that your function makes, and fails if that finds a discrepancy. So a total that was cut to fit its field isn't sent. It's proved that no record skips that check. So a `Writer` never returns a record that would get a discrepancy, and what `add_trailers` returns is a sound stream. So is what `split` sends out, if anything. `split` also reads back each header that it has renumbered.
 
-A split with a limit counts the units in each envelope of its output, and would panic if one had too many. For the same classifiers, it's proved that this check lets no envelope go out with more units than the limit.
+A split with a limit counts the units in each envelope of its output, and would panic if one had too many. It's proved that this check lets no envelope go out with more units than the limit.
+
+As above, those proofs use the functions in demo/ and test/. The checks themselves run with yours too.
 
 Some indexes and counts in the package's own state are also checked as they run.
 
@@ -220,7 +227,7 @@ Some indexes and counts in the package's own state are also checked as they run.
 - Which discrepancies a damaged stream gets: their kinds, contents, owners and order, and the exact position of each.
 - Which rejected groups are listed, where each starts and ends, and the totals of one that has lost its header.
 - That the writer succeeds on sound input, keeps the trailers that it's given, and adds only the trailers that are due.
-- The rest of a split: that each unit passes unless a reason holds it, what's listed as held, the keys, which records go out, in which parts and with what numbers, that the report is `check`'s, and when the call fails.
+- The rest of a split: the rules named above, what's listed as held, where each part begins, the new numbers, that the report is `check`'s, and the other ways that the call fails.
 - That `Layout` accepts the levels that make sense, and refuses the rest.
 - Reading, converting and printing amounts, finding a figure by its name, and the wording of messages.
 - That a million records go through, that 200,000 batches are split against a million keys or into as many parts in seconds, and that nothing panics.
