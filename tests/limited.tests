@@ -1,17 +1,7 @@
 // Splits with a limit on the units in one envelope.
 
 import envelopes { LimitError, Owner, UnknownLevel }
-import ./payments { Format, held, numbers, out, passed, renumber, split, totals }
-
-// Writes out each B,1,5.00 as the three records of a sound batch.
-fn expand(records: Str) -> Text {
-  records.words()
-    .map(word => match word.split(',').list() {
-      ["B", number, amount] => "H,{number} D,{amount} T,{number},{amount}"
-      else => "{word}"
-    })
-    .join(" ")
-}
+import ./payments { Format, expand, held, numbers, out, passed, renumber, split, totals }
 
 const five = expand("F,7 B,1,1.00 B,2,2.00 B,3,3.00 B,4,4.00 B,5,5.00 E,7,5,15.00")
 

@@ -14,6 +14,7 @@ import ./sample { layout_of }
 pub data Format {
   files: Numbering = :unchecked,
   batches: Numbering = :consecutive,
+  batches_repeat_number: Bool = true,
   files_allow_details: Bool = false,
   has_runs: Bool = false,
 }
@@ -27,7 +28,12 @@ pub fn Format.layout(self) -> Layout {
       numbering: @files,
       allows_details: @files_allow_details,
     },
-    Level { name: "batch", controls: [total], numbering: @batches },
+    Level {
+      name: "batch",
+      controls: [total],
+      numbering: @batches,
+      repeats_sequence: @batches_repeat_number,
+    },
   ]
 
   if @has_runs {
@@ -99,6 +105,18 @@ pub fn key_of(headers: [Text]) -> Text {
 }
 
 pub fn lines(records: Str) -> List<Text> { records.words().map(word => "{word}") }
+
+// Writes out each B,1,5.00 as the three records of a sound batch. A b,1,5.00 is the same, with no
+// number in its trailer.
+pub fn expand(records: Str) -> Text {
+  records.words()
+    .map(word => match word.split(',').list() {
+      ["B", number, amount] => "H,{number} D,{amount} T,{number},{amount}"
+      ["b", number, amount] => "H,{number} D,{amount} T,,{amount}"
+      else => "{word}"
+    })
+    .join(" ")
+}
 
 // Splits records that are separated by spaces.
 pub fn split(
