@@ -7,11 +7,11 @@ import ./reference { expected_report, sum_of, summed_names }
 import ./sample { layout_of }
 import ./split_reference { Line, classify, expected_split, key_of, make_trailer, renumber }
 
-fn lines_of(kinds: [Kind]) -> List<Line> {
+pub fn lines_of(kinds: [Kind]) -> List<Line> {
   List.filled_by(kinds.size, at => Line { kind: kinds[at], note: "{at}" })
 }
 
-fn split(
+pub fn split(
   levels: List<Level>,
   lines: [Line],
   depth: Int,
