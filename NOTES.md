@@ -18,6 +18,8 @@
 12. A split's passed and held totals add up to exactly what was received, in details and in each sum.
 13. No envelope goes out with more units directly in it than the split's limit.
 14. When a split with a limit succeeds, the same units pass as without one, in the same order and with the same keys.
+15. A split passes no unit with a doubtful number.
+16. A unit with no reason to be held passes.
 
 ## Other rules
 The owner has decided these:
@@ -44,7 +46,7 @@ The rest:
 - In a split, an envelope's trailer that lacks a number which it has to repeat is a number mismatch, as in a check, so it makes a bad envelope.
 - Each stray is listed on its own, even beside another. A header or trailer of a level that the layout lacks is a stray if it's outside every unit.
 - A split's sums include the amounts that only a hash total adds up, with all their digits. An amount that no control adds up is in neither sum.
-- A split only asks for the key of a unit that isn't rejected and has no bad envelope.
+- A split only asks for the key of a unit that isn't rejected, and has no bad envelope or doubtful number.
 - A level that the layout lacks is reported before a bad limit, and a limit below 1 before one on the outermost level. None of those depends on the records.
 - A header may go out in several parts if its amounts of each name add up to zero. One that only a hash total adds up counts too. Each header is judged alone, so two envelopes' amounts don't cancel.
 - Each part's header is made from the envelope's header as received, and a failure to renumber it names that envelope.

@@ -123,7 +123,8 @@ Reading one has a limit of 5,000 digits by default, and returns none for more. `
 A unit is held for the first of these reasons that applies, and otherwise passes.
 1. `:rejected`: the check rejects it.
 2. `:bad_envelope`: one of its envelopes has lost its header, or that header lacks a required number, has an unknown amount, or has a number mismatch with its trailer. No other damage to an envelope holds a unit, even a lost trailer or a wrong total.
-3. `:repeat(key)`: its key was given, or has passed earlier in this call. Keys match exactly. A held unit doesn't use up its key, so a corrected copy can pass.
+3. `:doubtful_number`: its trailer gives no number, and it or the next sibling with a number is out of sequence. The input can't say which of the two is wrong, so both sides of a break are held. On a `:unique` level, it's held if its trailer gives no number and any sibling has the same one, and only then. Rejected siblings count too.
+4. `:repeat(key)`: its key was given, or has passed earlier in this call. Keys match exactly. A held unit doesn't use up its key, so a corrected copy can pass.
 
 A record outside every unit is held as a `:stray`, unless it's filler or an envelope level's header or trailer.
 
@@ -140,6 +141,7 @@ A unit's or envelope's header keeps its number if that fits its level's rule aft
 A call that fails passes nothing. It fails with `UnknownLevel` for a level that the layout lacks, and with a `WriteError` if a trailer can't be written. It fails with a `RenumberError` if a new number is refused or would overflow, or if a renumbered header reads back as anything but the old one with that number. With a limit, it can also fail with a `LimitError`, as described below.
 
 A split has these limits:
+- **Any other number that no trailer repeats, even an envelope's, is taken on trust.** If it's garbled, so are the keys made from it. Those units can then pass again when the file is resent, and others can be held as their repeats.
 - **If one envelope's trailer and the next one's header are both lost, and no number shows it, all their units go under the first header.** Their keys are made from that header too, so a whole copy of the second envelope can pass its units again.
 - **A new number may repeat one that an earlier call sent,** since a call only knows the earlier keys. In the example, two different batches go out as `H,2`.
 - **An amount in an envelope's header goes out with every copy of that envelope in which a unit passes,** since only units have keys.
@@ -211,7 +213,7 @@ When you write:
 
 These rules of a split are only tested:
 - The records that go out are those of the units listed as passed, and each key is made from the right headers. Paying each batch once depends on both.
-- A unit in a bad envelope is held, and a unit with no reason to be held passes.
+- A unit in a bad envelope or with a doubtful number is held, and a unit with no reason to be held passes.
 - A limit doesn't change which units pass or are held, or their keys. The proof covers only part of this: cutting the chosen units into parts doesn't change which are listed, their order or their keys.
 
 ## What's checked at run time

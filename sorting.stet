@@ -4,6 +4,7 @@ import ./checker { Report }
 import ./discrepancy { Discrepancy, Owner }
 import ./kind { Kind }
 import ./layout { Layout }
+import ./sequence { Run }
 import ./tracker { Group, has_accepted }
 
 pub type HoldReason =
@@ -11,6 +12,8 @@ pub type HoldReason =
   | rejected
   // The header of a group around the unit is lost, or can't be trusted.
   | bad_envelope
+  // The unit's number is at odds with its siblings', and its trailer doesn't confirm it.
+  | doubtful_number
   // The unit has this key, which has already passed.
   | repeat(Text)
   // The record is outside every unit.
@@ -53,6 +56,7 @@ pub fn sort<Record: Owned + Copy>(
 
   outer_levels = layout.levels[..depth].map(level => level.name)
   by_level = outer_levels.map(level => envelopes_of(report, level))
+  disputed = disputed_starts(layout, report, depth)
   var passing = List<Unit>(), held = List<Held>(), keys = Set<Text>(), done = 0
   for group in report.groups {
     invariant every unit in passing { keys.has(unit.key) }
@@ -66,6 +70,8 @@ pub fn sort<Record: Owned + Copy>(
       :rejected
     } else if around.any(envelope => envelope.is_bad) {
       :bad_envelope
+    } else if disputed.has(group.start) and not confirms_number(classify(records[group.end - 1])) {
+      :doubtful_number
     } else {
       key = key_of(around.map(envelope => records[envelope.span.start]) + [records[group.start]])
       if not earlier_keys.has(key) and keys.add(key) {
@@ -111,6 +117,34 @@ fn spoils_header(found: Discrepancy, envelope: Group) -> Bool {
     :missing_trailer | :mismatch(_) | :missing_figure(_) | :unknown_figure(_) => false
     :out_of_sequence(_) | :unknown_level(_) | :unreadable(_) | :empty => false
   }
+}
+
+// Returns where the groups at this depth start that are on either side of a break in their numbers.
+// The input can't say which side is wrong, and a wrong number would make another unit's key.
+fn disputed_starts(layout: Layout, report: Report, depth: Size) -> Set<Size> {
+  level = layout.levels[depth]
+  var disputed = Set<Size>(), siblings = Run(), latest_start = Map<Int, Size>()
+  for group in report.groups {
+    // An envelope closes after its units, so those that follow aren't their siblings.
+    if depth > 0 and group.level == layout.levels[depth - 1].name { siblings = Run() }
+    if group.level != level.name { continue }
+
+    number = group.sequence else continue
+    rival = if level.numbering is :unique { number } else { siblings.previous }
+    if not siblings.advance(level.numbering, number) {
+      disputed.add(group.start)
+      if rival is some(other) { disputed.add(latest_start[other]) }
+    }
+
+    latest_start[number] = group.start
+  }
+
+  disputed
+}
+
+// An accepted group's trailer has no number but its header's.
+fn confirms_number(last: Kind) -> Bool {
+  last is :trailer(trailer) and trailer.sequence is not none
 }
 
 // Lists the strays among the records start..end, which are outside every unit.

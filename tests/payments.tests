@@ -169,6 +169,7 @@ pub fn held(parts: Split<Text>) -> Text {
       it => "{it.start + 1}-{it.end} " + match it.reason {
         :rejected => "rejected"
         :bad_envelope => "bad envelope"
+        :doubtful_number => "doubtful number"
         :repeat(key) => "repeat of {key}"
         :stray => "stray"
       }

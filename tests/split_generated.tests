@@ -146,6 +146,7 @@ test "the damage causes each reason to hold, and renumbers units and envelopes" 
       seen.add(match it.reason {
         :rejected => "rejected"
         :bad_envelope => "bad envelope"
+        :doubtful_number => continue  // This is rare here, and has its own streams below.
         :repeat(_) => "repeat"
         :stray => "stray"
       })
@@ -159,6 +160,45 @@ test "the damage causes each reason to hold, and renumbers units and envelopes" 
   }
 
   expect seen.size == 6
+}
+
+data Drawn { levels: List<Level>, kinds: List<Kind>, depth: Int }
+
+fn any_misnumbered(edit rng: Rng) -> Drawn {
+  var levels = any_levels(edit rng)
+  depth = rng.below(levels.size)
+  levels[depth].repeats_sequence = false
+  var kinds = sound_stream(edit rng, levels)
+  for edit kind in kinds {
+    if edit kind is :header(header) and header.level == levels[depth].name and rng.chance(0.5) {
+      header.sequence = if rng.chance(0.2) { none } else { rng.below(3) }
+    }
+  }
+
+  if rng.chance(0.5) { damage(edit rng, edit kinds) }
+  Drawn { levels, kinds, depth }
+}
+
+test "a split is exactly the one that's due when many units' numbers are garbled" (seed: u64) {
+  var rng = random.new(seed)
+  for _ in 0..3 {
+    it = any_misnumbered(edit rng)
+    _ = expect_agreement(it.levels, it.kinds, it.depth, Set())
+  }
+}
+
+test "the garbled numbers put units in doubt under each rule" {
+  set_time_limit(120s)
+  var rng = random.new(1), seen = Set<Text>()
+  for _ in 0..100 {
+    it = any_misnumbered(edit rng)
+    expected = expected_split(it.levels, lines_of(it.kinds), it.depth, Set()) else continue
+    if expected.held.any(unit => unit.reason is :doubtful_number) {
+      seen.add("{it.levels[it.depth].numbering}".cut('(').0)
+    }
+  }
+
+  expect seen == Set.of(["unique", "ascending", "consecutive", "consecutive_from"])
 }
 
 data Limited { levels: List<Level>, kinds: List<Kind>, depth: Int, limit: Int }

@@ -105,6 +105,8 @@ fn Model.reason_to_hold(self, unit: Verdict, keys: Set<Text>) -> HoldReason? {
     if @is_bad(@levels[depth], @around(unit, depth)) { return :bad_envelope }
   }
 
+  if @has_doubtful_number(unit) { return :doubtful_number }
+
   key = @key(unit)
   if keys.has(key) or @passed.any(earlier => earlier.key == key) { :repeat(key) } else { none }
 }
@@ -118,6 +120,28 @@ fn Model.is_bad(self, level: Level, envelope: Verdict) -> Bool {
       and trailer.level == level.name
       and trailer.sequence != header.sequence
       and (trailer.sequence is not none or level.repeats_sequence))
+}
+
+fn Model.has_doubtful_number(self, unit: Verdict) -> Bool {
+  :trailer(trailer) = @lines[unit.end - 1].kind else panic("an accepted unit has its trailer")
+  if trailer.sequence is not none or unit.sequence is none { return false }
+
+  siblings = @groups.filter(it => {
+    it.level == unit.level
+      and it.sequence is not none
+      and (@unit_depth == 0 or @around(it, @unit_depth - 1) == @around(unit, @unit_depth - 1))
+  })
+
+  numbering = @levels[@unit_depth].numbering
+  if numbering is :unique {
+    return siblings.any(it => it != unit and it.sequence == unit.sequence)
+  }
+
+  numbers = siblings.filter_map(it => it.sequence)
+  own = siblings.find(unit) else panic("a unit is among its envelope's groups")
+  [own, own + 1].any(
+    at => at < numbers.size and not is_in_sequence(numbering, numbers[..at], numbers[at])
+  )
 }
 
 // Returns what goes out for the groups at this depth among the records start..end.
