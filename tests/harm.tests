@@ -1,7 +1,7 @@
 // What a split must never do to the money, on generated layouts and streams. These follow each
 // record by its note, and not by its key, and they don't use the reference's split.
 
-import envelopes { Kind, Level }
+import envelopes { Amount, Level }
 import random { Rng }
 import ./generated { any_levels, sound_stream }
 import ./sample { layout_of }
@@ -49,5 +49,26 @@ test "if a check can see that a unit's number is garbled, a resend pays each uni
     var garbled = copy whole
     if edit garbled[at].kind is :header(header) { header.sequence = rng.between(-2, 8) }
     if not is_clean(levels, garbled) { expect_each_unit_once(levels, depth, garbled, whole) }
+  }
+}
+
+test "if a check can see that a header's amount has changed, that envelope doesn't go out" (
+  seed: u64,
+) {
+  var rng = random.new(seed), levels = numbered_levels(edit rng)
+  depth = levels.size - 1
+  whole = lines_of(sound_stream(edit rng, levels))
+  for at, line in whole {
+    level = levels[..depth].first_where(it => is_header(line, it)) else continue
+    var changed = copy whole
+    if edit changed[at].kind is :header(header) and not header.amounts.is_empty() {
+      // Even a hash total with no digits before the point shows a cent.
+      edit amount = header.amounts[rng.below(header.amounts.size)]
+      amount.value = amount.value.add(Amount.of_units(1, 2))
+    }
+
+    if is_clean(levels, changed) { continue }
+    expect not origins(split(levels, changed, depth, Set()).records, level).has(line.note)
+    expect_each_unit_once(levels, depth, changed, whole)
   }
 }
