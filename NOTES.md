@@ -1,7 +1,7 @@
 # Notes
 
 ## Open questions about the spec
-1. What should a limit do to an envelope whose header carries an amount? The ticket gives each part the envelope's header, so `F,7,100.00` in three parts would send 300.00 where 100.00 came in, against rule 12. For now such a call fails with `LimitError.repeated_amount`, and passes nothing. To cut those envelopes, a split would need a way to make a header without its amount, or the owner's word that the amount may go out again.
+1. Should an envelope's wrong total also hold a unit that has an amount which only that envelope adds up? If files only count their batches and are the units, `R,1` `F,7,900.00` `B,1,1.00` `E,7,1` `Z,1,1,101.00` goes out ending `Z,1,1,901.00`, with nothing held. The ticket's rule is about envelopes' headers, and a unit with no reason to be held passes (rule 17), so for now it passes, and README.md gives the limit.
 
 ## Rules that must always hold
 1. A group is accepted only if every count and sum in its trailer is exactly what its records add up to. Nothing is rounded, and nothing overflows.
@@ -19,7 +19,8 @@
 13. No envelope goes out with more units directly in it than the split's limit.
 14. When a split with a limit succeeds, the same units pass as without one, in the same order and with the same keys.
 15. A split passes no unit with a doubtful number.
-16. A unit with no reason to be held passes.
+16. A split passes no unit from an envelope whose header has an amount whose nearest total is misstated or omitted.
+17. A unit with no reason to be held passes.
 
 ## Other rules
 The owner has decided these:
@@ -30,6 +31,7 @@ The owner has decided these:
 - An empty stream isn't clean.
 - An amount that no group around its record adds up is no discrepancy, so long as some level has a control for its name. The format states no total for it, so the sender did nothing wrong.
 - Only units have keys, so nothing recognizes a resent envelope. An amount in its header goes out again whenever a unit under that copy passes.
+- A split fails if an envelope whose header carries an amount would have to be cut, since each part would send that amount again.
 
 The rest:
 - A header ends any open group of its own level or further in, and a trailer ends any further in. Those are rejected for their missing trailers.
@@ -44,6 +46,7 @@ The rest:
 - The writer keeps a trailer that it's given if it's correct, and fails if it isn't. It never renumbers a header.
 - The writer puts a trailer just before the next header or outer trailer, so filler that comes first ends up inside the group.
 - In a split, an envelope's trailer that lacks a number which it has to repeat is a number mismatch, as in a check, so it makes a bad envelope.
+- A header's amount is judged by its name, so two that cancel still need their total. Only the totals of that name count, and one that's stated twice has to be right both times.
 - Each stray is listed on its own, even beside another. A header or trailer of a level that the layout lacks is a stray if it's outside every unit.
 - A split's sums include the amounts that only a hash total adds up, with all their digits. An amount that no control adds up is in neither sum.
 - A split only asks for the key of a unit that isn't rejected, and has no bad envelope or doubtful number.

@@ -3,7 +3,7 @@
 import ./checker { Report }
 import ./discrepancy { Discrepancy, Owner }
 import ./kind { Kind }
-import ./layout { Layout }
+import ./layout { Control, Layout, Level }
 import ./sequence { Run }
 import ./tracker { Group, has_accepted }
 
@@ -31,7 +31,12 @@ pub data Unit { span: Span, envelopes: List<Span>, key: Text }
 // Both lists are in the input's order.
 pub data Sorted { passing: List<Unit>, held: List<Held> }
 
-type Envelope { span: Span, is_bad: Bool }
+type Envelope {
+  span: Span,
+  is_bad: Bool,
+  // The names of the amounts whose nearest total, here or further out, is misstated or omitted.
+  misstated: List<Text>,
+}
 
 // Takes the report on these records, and the depth of the level whose groups are the units.
 pub fn sort<Record: Owned + Copy>(
@@ -55,7 +60,11 @@ pub fn sort<Record: Owned + Copy>(
   }
 
   outer_levels = layout.levels[..depth].map(level => level.name)
-  by_level = outer_levels.map(level => envelopes_of(report, level))
+  var by_level = List<List<Envelope>>()
+  for level in layout.levels[..depth] {
+    by_level.push(envelopes_of(records, classify, report, level, by_level.last()))
+  }
+
   disputed = disputed_starts(layout, report, depth)
   var passing = List<Unit>(), held = List<Held>(), keys = Set<Text>(), done = 0
   for group in report.groups {
@@ -93,13 +102,44 @@ fn span_of(group: Group) -> Span {
   Span { start: group.start, end: group.end, sequence: group.sequence }
 }
 
-// Groups of one level close in the order that they open, so these are in the input's order.
-fn envelopes_of(report: Report, level: Text) -> List<Envelope> {
+// Takes the envelopes of the next level out, if there is one. Groups of one level close in the
+// order that they open, so these are in the input's order.
+fn envelopes_of<Record>(
+  records: [Record],
+  classify: fn(Record) -> Kind,
+  report: Report,
+  level: Level,
+  outer: [Envelope]?,
+) -> List<Envelope> {
   report.groups.filter_map(group => {
-    if group.level != level { return none }
-    is_bad = group.discrepancies.any(found => spoils_header(found, group))
-    Envelope { span: span_of(group), is_bad }
+    if group.level != level.name { return none }
+    owner = Owner { level: group.level, start: group.start }
+    own = group.discrepancies.filter(found => found.owner == owner)
+
+    var misstated = List<Text>()
+    if outer is some(envelopes) { misstated = enclosing(envelopes, group.start).misstated }
+    misstated.retain(name => not level.controls.any(control => amount_name(control) == name))
+    for control in level.controls {
+      if amount_name(control) is some(name) and own.any(found => faults(found, control)) {
+        misstated.push(name)
+      }
+    }
+
+    is_bad = own.any(found => spoils_header(found, group))
+      or classify(records[group.start]).amounts().any(amount => misstated.has(amount.name))
+    Envelope { span: span_of(group), is_bad, misstated }
   })
+}
+
+// Returns the name of the amount that a control adds up.
+fn amount_name(control: Control) -> Str? {
+  if control.measure is :sum(name) | :hash(name, _) { name } else { none }
+}
+
+// Whether this says that a trailer misstates or omits the control.
+fn faults(found: Discrepancy, control: Control) -> Bool {
+  (found.problem is :mismatch(it) and it.name == control.name)
+    or (found.problem is :missing_figure(name) and name == control.name)
 }
 
 // A check stands in for each lost header, so a unit has an envelope at every outer level.
@@ -107,9 +147,9 @@ fn enclosing(envelopes: [Envelope], position: Size) -> Envelope {
   envelopes[envelopes.partition_point(envelope => envelope.span.end <= position)]
 }
 
-// Only an envelope's header goes out, so other damage to the envelope holds no unit.
+// Whether one of an envelope's own discrepancies casts doubt on its header, whatever its amounts.
+// Only the header goes out, so other damage to the envelope holds no unit.
 fn spoils_header(found: Discrepancy, envelope: Group) -> Bool {
-  if found.owner != (Owner { level: envelope.level, start: envelope.start }) { return false }
   match found.problem {
     :missing_header | :missing_sequence | :sequence_mismatch(_) => true
     // At any later position, the amount is a stray's.

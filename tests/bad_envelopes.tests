@@ -1,6 +1,6 @@
 // Splits of envelopes whose headers no trailer confirms.
 
-import ./payments { expand, held, out, split, totals }
+import ./payments { Format, expand, held, out, passed, split, totals }
 
 const second_file = "F,8,50.00 B,1,2.00 E,8,9,52.00"
 
@@ -10,4 +10,50 @@ test "a wrong total holds a file whose header has an amount, even zero, and a wr
   expect out(parts) == expand("F,8,50.00 B,1,2.00 E,8,1,52.00")
   expect held(parts) == "2-4 bad envelope"
   expect totals(parts) == "1 for 52.00, 1 for {in_all}"
+}
+
+test "a wrong total holds nothing if the header has no amount" {
+  expect passed(split(expand("F,7 B,1,1.00 E,7,1,101.00 {second_file}"))) == "2-4 7/1, 7-9 8/1"
+}
+
+test "a total that's left out holds a file whose header has an amount" {
+  expect held(split(expand("F,7,100.00 B,1,1.00 E,7,1"))) == "2-4 bad envelope"
+  expect held(split(expand("F,7 B,1,1.00 E,7,1"))) == ""
+}
+
+test "a file's own total confirms its amount, whatever the run's says" {
+  records = expand("R,1 F,7,100.00 B,1,1.00 E,7,1,101.00 Z,1,1,999.00")
+  expect passed(split(records, Format { has_runs: true })) == "3-5 1/7/1"
+}
+
+const totalled_by_runs = Format { has_runs: true, files_have_totals: false }
+
+test "if files have no totals, the run's decides" {
+  file = expand("R,1 F,7,900.00 B,1,1.00 E,7,1")
+  expect held(split("{file} Z,1,1,101.00", totalled_by_runs)) == "3-5 bad envelope"
+  expect out(split("{file} Z,1,1,901.00", totalled_by_runs)) == "{file} Z,1,1,901.00"
+}
+
+test "a run's wrong total holds only the files in it whose headers have amounts" {
+  files = expand("F,7,9 B,1,1 E,7,1 F,8 B,1,1 E,8,1")
+  parts = split("R,1 {files} Z,1,2,3 R,2 {files} Z,2,2,11", totalled_by_runs)
+  expect held(parts) == "3-5 bad envelope"
+}
+
+test "an amount that no trailer around it has to total stays unchecked" {
+  records = expand("F,7,900.00 B,1,1.00 E,7,1")
+  expect out(split(records, Format { files_have_totals: false })) == records
+}
+
+// README.md gives this as the cost.
+test "one changed detail holds every batch of a file whose header has an amount" {
+  parts = split(expand("F,7,100.00 B,1,1.00 H,2 D,9.00 T,2,2.00 B,3,3.00 E,7,3,106.00"))
+  expect held(parts) == "2-4 bad envelope, 5-7 rejected, 8-10 bad envelope"
+}
+
+// README.md gives this as a limit.
+test "an envelope's wrong total doesn't hold a unit for the unit's own amount" {
+  parts =
+    split(expand("R,1 F,7,900.00 B,1,1.00 E,7,1 Z,1,1,101.00"), totalled_by_runs, level: "file")
+  expect out(parts) == expand("R,1 F,7,900.00 B,1,1.00 E,7,1 Z,1,1,901.00")
 }

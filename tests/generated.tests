@@ -163,7 +163,7 @@ fn garble(edit rng: Rng, edit record: Kind) {
   }
 }
 
-fn garble_figures(edit rng: Rng, edit figures: List<Figure>) {
+pub fn garble_figures(edit rng: Rng, edit figures: List<Figure>) {
   if figures.is_empty() { return figures.push(Figure("stray", Amount.zero())) }
   at = rng.below(figures.size)
   error = Amount.of_units(pick(edit rng, [1, -1, 100, 100_000]), 2)

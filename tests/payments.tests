@@ -16,6 +16,7 @@ pub data Format {
   batches: Numbering = :consecutive,
   batches_repeat_number: Bool = true,
   files_allow_details: Bool = false,
+  files_have_totals: Bool = true,
   has_runs: Bool = false,
 }
 
@@ -36,6 +37,7 @@ pub fn Format.layout(self) -> Layout {
     },
   ]
 
+  if not @files_have_totals { _ = levels[0].controls.pop() }
   if @has_runs {
     levels.insert(0, Level { name: "run", controls: [Control("files", :groups("file")), total] })
   }
@@ -59,6 +61,11 @@ fn parse(line: Str) -> Kind? {
       level: "batch",
       sequence: number.to_int(),
       figures: [try figure("total", total)],
+    })
+    ["E", number, batches] => :trailer(Trailer {
+      level: "file",
+      sequence: number.to_int(),
+      figures: [try figure("batches", batches)],
     })
     ["E", number, batches, total] => :trailer(Trailer {
       level: "file",
@@ -86,6 +93,8 @@ fn figure(name: Str, field: Str) -> Figure? { Figure(name, try Amount.read(field
 
 pub fn make_trailer(_header: Text, trailer: Trailer) -> Text? {
   number = trailer.sequence.map(sequence => "{sequence}") else ""
+  if trailer.figure("total") is none { return "E,{number},{try trailer.figure("batches")}" }
+
   total = try trailer.figure("total")?.to_fixed(2)
   if trailer.level == "batch" { return "T,{number},{total}" }
   if trailer.level == "run" { return "Z,{number},{try trailer.figure("files")},{total}" }

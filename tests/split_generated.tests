@@ -2,7 +2,7 @@
 
 import envelopes { Amount, Figure, Kind, Level, Split, Totals }
 import random { Rng }
-import ./generated { any_levels, any_record, damage, sound_stream }
+import ./generated { any_levels, any_record, damage, garble_figures, sound_stream }
 import ./reference { expected_report, sum_of, summed_names }
 import ./sample { layout_of }
 import ./split_reference { Line, classify, expected_split, key_of, make_trailer, renumber }
@@ -199,6 +199,24 @@ test "the garbled numbers put units in doubt under each rule" {
   }
 
   expect seen == Set.of(["unique", "ascending", "consecutive", "consecutive_from"])
+}
+
+test "a split is exactly the one that's due when many envelopes' totals are garbled" (seed: u64) {
+  var rng = random.new(seed)
+  levels = any_levels(edit rng)
+  depth = levels.size - 1
+  var kinds = sound_stream(edit rng, levels)
+  for _ in 0..2 {
+    for edit kind in kinds {
+      if edit kind is :trailer(trailer)
+          and trailer.level != levels[depth].name
+          and rng.chance(0.4) {
+        garble_figures(edit rng, edit trailer.figures)
+      }
+    }
+
+    _ = expect_agreement(levels, kinds, depth, Set())
+  }
 }
 
 data Limited { levels: List<Level>, kinds: List<Kind>, depth: Int, limit: Int }

@@ -102,7 +102,9 @@ fn Model.key(self, unit: Verdict) -> Text {
 fn Model.reason_to_hold(self, unit: Verdict, keys: Set<Text>) -> HoldReason? {
   if not unit.discrepancies.is_empty() { return :rejected }
   for depth in 0..@unit_depth {
-    if @is_bad(@levels[depth], @around(unit, depth)) { return :bad_envelope }
+    if @is_bad(@levels[depth], @around(unit, depth)) or @has_misstated_amount(unit, depth) {
+      return :bad_envelope
+    }
   }
 
   if @has_doubtful_number(unit) { return :doubtful_number }
@@ -120,6 +122,29 @@ fn Model.is_bad(self, level: Level, envelope: Verdict) -> Bool {
       and trailer.level == level.name
       and trailer.sequence != header.sequence
       and (trailer.sequence is not none or level.repeats_sequence))
+}
+
+// Takes the depth of one of the unit's envelopes, which has its header.
+fn Model.has_misstated_amount(self, unit: Verdict, depth: Int) -> Bool {
+  :header(header) = @lines[@around(unit, depth).start].kind else panic("it has its header")
+  header.amounts.any(amount => {
+    nearest =
+      @levels[..=depth].find_last_where(it => summed_names([it]).has(amount.name)) else return false
+    level = @levels[nearest]
+    group = @around(unit, nearest)
+    :trailer(trailer) = @lines[group.end - 1].kind else return false
+    if trailer.level != level.name { return false }
+
+    totals = totals_of(level, @lines[group.start..group.end - 1].map(classify))
+    for index, control in level.controls {
+      if control.measure is :sum(name) | :hash(name, _) and name == amount.name {
+        stated = trailer.figures.filter(figure => figure.name == control.name)
+        if stated.is_empty() or stated.any(figure => figure != totals[index]) { return true }
+      }
+    }
+
+    false
+  })
 }
 
 fn Model.has_doubtful_number(self, unit: Verdict) -> Bool {
