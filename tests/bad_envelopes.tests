@@ -57,3 +57,14 @@ test "an envelope's wrong total doesn't hold a unit for the unit's own amount" {
     split(expand("R,1 F,7,900.00 B,1,1.00 E,7,1 Z,1,1,101.00"), totalled_by_runs, level: "file")
   expect out(parts) == expand("R,1 F,7,900.00 B,1,1.00 E,7,1 Z,1,1,901.00")
 }
+
+test "a file that has lost its trailer passes nothing, so a resend pays each batch once" {
+  merged = split(expand("F,7 B,1,1.00 B,1,10.00 B,2,20.00"))
+  expect merged.records.is_empty() and merged.passed.is_empty()
+  expect held(merged) == "2-4 bad envelope, 5-7 bad envelope, 8-10 bad envelope"
+  expect totals(merged) == "0 for 0.00, 3 for 31.00"
+  expect merged.report.accepted("batch").size == 3
+
+  resent = expand("F,7 B,1,1.00 E,7,1,1.00 F,8 B,1,10.00 B,2,20.00 E,8,2,30.00")
+  expect out(split(resent)) == resent
+}
