@@ -72,3 +72,17 @@ test "if a check can see that a header's amount has changed, that envelope doesn
     expect_each_unit_once(levels, depth, changed, whole)
   }
 }
+
+test "if envelopes' trailers repeat their numbers, a resend pays each unit once, whatever was lost" (
+  seed: u64,
+) {
+  var rng = random.new(seed), levels = numbered_levels(edit rng)
+  depth = levels.size - 1
+  for edit level in levels[..depth] { level.repeats_sequence = true }
+  whole = lines_of(sound_stream(edit rng, levels))
+  for chance in [0.1, 0.3, 0.5] {
+    var damaged = whole.filter(_ => not rng.chance(chance))
+    if rng.chance(0.5) { damaged.truncate(rng.below(damaged.size + 1)) }
+    expect_each_unit_once(levels, depth, damaged, whole)
+  }
+}
