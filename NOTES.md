@@ -19,7 +19,7 @@
 13. No envelope goes out with more units directly in it than the split's limit.
 14. When a split with a limit succeeds, the same units pass as without one, in the same order and with the same keys.
 15. A split passes no unit with a doubtful number.
-16. A split passes no unit from an envelope whose header has an amount whose nearest total is misstated or omitted.
+16. A split passes no unit from an envelope that has lost its trailer, or whose header has an amount whose nearest total is misstated or omitted.
 17. A unit with no reason to be held passes.
 
 ## Other rules

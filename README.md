@@ -122,12 +122,14 @@ Reading one has a limit of 5,000 digits by default, and returns none for more. `
 
 A unit is held for the first of these reasons that applies, and otherwise passes.
 1. `:rejected`: the check rejects it.
-2. `:bad_envelope`: one of its envelopes is bad, in any of these ways. No other damage to an envelope holds a unit, even a lost trailer, a wrong count or another wrong total.
-   - It has lost its header.
+2. `:bad_envelope`: one of its envelopes is bad, in any of these ways. No other damage to an envelope holds a unit, even a wrong count or another wrong total.
+   - It has lost its header or its trailer.
    - Its header lacks a required number, has an unknown amount, or has a number mismatch with its trailer.
    - Its header carries an amount, even zero, and the nearest trailer that has to total that name omits or misstates any such total, hash totals included. That's its own trailer, or else an outer envelope's. If none has to, the amount stays unchecked.
 3. `:doubtful_number`: its trailer gives no number, and it or the next sibling with a number is out of sequence. The input can't say which of the two is wrong, so both sides of a break are held. On a `:unique` level, it's held if its trailer gives no number and any sibling has the same one, and only then. Rejected siblings count too.
 4. `:repeat(key)`: its key was given, or has passed earlier in this call. Keys match exactly. A held unit doesn't use up its key, so a corrected copy can pass.
+
+**A file that's cut off passes nothing until it's resent,** if it's an envelope. Without its trailer, nothing confirms that the units came under its header.
 
 **If an envelope's header carries an amount, one changed detail holds all that envelope's units,** since a wrong total can't say whether the header or the detail changed. That's any detail which the nearest total adds up.
 
@@ -147,7 +149,7 @@ A call that fails passes nothing. It fails with `UnknownLevel` for a level that 
 
 A split has these limits:
 - **Any other number that no trailer repeats, even an envelope's, is taken on trust.** If it's garbled, so are the keys made from it. Those units can then pass again when the file is resent, and others can be held as their repeats.
-- **If one envelope's trailer and the next one's header are both lost, and no number shows it, all their units go under the first header.** Their keys are made from that header too, so a whole copy of the second envelope can pass its units again.
+- **If one envelope's trailer and the next one's header are both lost, and no number in the remaining trailer shows it, all their units go under the first header.** Their keys are made from that header too, so a whole copy of the second envelope can pass its units again.
 - **An amount in a unit is only confirmed by the unit's own totals.** If only an envelope adds it up, a change to it shows in the report, but the unit passes, under a new trailer that agrees with it.
 - **A new number may repeat one that an earlier call sent,** since a call only knows the earlier keys. In the example, two different batches go out as `H,2`.
 - **An amount in an envelope's header goes out with every copy of that envelope in which a unit passes,** since only units have keys.

@@ -10,7 +10,7 @@ import ./tracker { Group, has_accepted }
 pub type HoldReason =
   // The check rejects the unit.
   | rejected
-  // The header of a group around the unit is lost, or can't be trusted.
+  // A group around the unit has lost its header or trailer, or has a header that can't be trusted.
   | bad_envelope
   // The unit's number is at odds with its siblings', and its trailer doesn't confirm it.
   | doubtful_number
@@ -148,13 +148,14 @@ fn enclosing(envelopes: [Envelope], position: Size) -> Envelope {
 }
 
 // Whether one of an envelope's own discrepancies casts doubt on its header, whatever its amounts.
+// Without a trailer, nothing shows that the units came under this header, and not under a lost one.
 // Only the header goes out, so other damage to the envelope holds no unit.
 fn spoils_header(found: Discrepancy, envelope: Group) -> Bool {
   match found.problem {
-    :missing_header | :missing_sequence | :sequence_mismatch(_) => true
+    :missing_header | :missing_trailer | :missing_sequence | :sequence_mismatch(_) => true
     // At any later position, the amount is a stray's.
     :unknown_amount(_) => found.position == envelope.start
-    :missing_trailer | :mismatch(_) | :missing_figure(_) | :unknown_figure(_) => false
+    :mismatch(_) | :missing_figure(_) | :unknown_figure(_) => false
     :out_of_sequence(_) | :unknown_level(_) | :unreadable(_) | :empty => false
   }
 }

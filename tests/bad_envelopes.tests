@@ -68,3 +68,12 @@ test "a file that has lost its trailer passes nothing, so a resend pays each bat
   resent = expand("F,7 B,1,1.00 E,7,1,1.00 F,8 B,1,10.00 B,2,20.00 E,8,2,30.00")
   expect out(split(resent)) == resent
 }
+
+test "a run that has lost its trailer holds the batches of its whole files" {
+  (file, format) = each(
+    ("F,7,100.00 B,1,1.00 E,7,1,101.00", Format { has_runs: true }),
+    ("F,7,900.00 B,1,1.00 E,7,1", totalled_by_runs),
+    ("F,7 B,1,1.00 E,7,1,1.00", Format { has_runs: true }),
+  )
+  expect held(split(expand("R,1 {file}"), format)) == "3-5 bad envelope"
+}

@@ -57,7 +57,7 @@ test "a split fails if a part's number is refused, or reads back wrongly" {
 }
 
 test "a split fails if a part's number would overflow" {
-  records = expand("# F,9223372036854775807 B,1,1.00 B,2,2.00")
+  records = expand("# F,9223372036854775807 B,1,1.00 B,2,2.00 E,9223372036854775807,2,3.00")
   expect split(records, restarting, limit: 1) fails :overflow(Owner { level: "file", start: 1 })
 }
 
@@ -114,16 +114,18 @@ test "no part goes out if no batch passes" {
 }
 
 test "a split fails rather than send a header's amount in each part" {
-  records = expand("F,6 B,1,1.00 F,7,{each("100.00", "-0.01")} B,1,1.00 B,2,2.00 B,3,3.00")
+  (amount, total) = each(("100.00", "106.00"), ("-0.01", "5.99"))
+  records = expand("F,6 B,1,1.00 E,6,1,1.00 F,7,{amount} B,1,1.00 B,2,2.00 B,3,3.00 E,7,3,{total}")
   format = Format { files: each(:unchecked, :unique) }
   expect split(records, format, limit: 2) fails :repeated_amount(
-    Owner { level: "file", start: 4 },
+    Owner { level: "file", start: 5 },
     "amount",
   )
 }
 
 test "a header's amount is no obstacle if its file goes out whole" {
-  records = expand("F,7,100.00 B,1,1.00 B,2,2.00 B,3,3.00 E,7,3,106.00 F,8 B,1,4 B,2,5 B,3,6")
+  records =
+    expand("F,7,100.00 B,1,1.00 B,2,2.00 B,3,3.00 E,7,3,106.00 F,8 B,1,4 B,2,5 B,3,6 E,8,3,15")
   parts = split(records, keys: "7/1", limit: 2)
   expect out(parts) == expand(
     "F,7,100.00 B,2,2.00 B,3,3.00 E,7,2,105.00 F,8 B,1,4 B,2,5 E,8,2,9.00 F,8 B,3,6 E,8,1,6.00"

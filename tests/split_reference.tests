@@ -115,16 +115,16 @@ fn Model.reason_to_hold(self, unit: Verdict, keys: Set<Text>) -> HoldReason? {
 
 fn Model.is_bad(self, level: Level, envelope: Verdict) -> Bool {
   :header(header) = @lines[envelope.start].kind else return true
+  :trailer(trailer) = @lines[envelope.end - 1].kind else return true
   header.level != level.name
+    or trailer.level != level.name
     or (header.sequence is none and level.numbering is not :unchecked)
     or header.amounts.any(amount => not summed_names(@levels).has(amount.name))
-    or (@lines[envelope.end - 1].kind is :trailer(trailer)
-      and trailer.level == level.name
-      and trailer.sequence != header.sequence
+    or (trailer.sequence != header.sequence
       and (trailer.sequence is not none or level.repeats_sequence))
 }
 
-// Takes the depth of one of the unit's envelopes, which has its header.
+// Takes the depth of one of the unit's envelopes. It and those around it have both their ends.
 fn Model.has_misstated_amount(self, unit: Verdict, depth: Int) -> Bool {
   :header(header) = @lines[@around(unit, depth).start].kind else panic("it has its header")
   header.amounts.any(amount => {
@@ -132,9 +132,7 @@ fn Model.has_misstated_amount(self, unit: Verdict, depth: Int) -> Bool {
       @levels[..=depth].find_last_where(it => summed_names([it]).has(amount.name)) else return false
     level = @levels[nearest]
     group = @around(unit, nearest)
-    :trailer(trailer) = @lines[group.end - 1].kind else return false
-    if trailer.level != level.name { return false }
-
+    :trailer(trailer) = @lines[group.end - 1].kind else panic("it has its trailer")
     totals = totals_of(level, @lines[group.start..group.end - 1].map(classify))
     for index, control in level.controls {
       if control.measure is :sum(name) | :hash(name, _) and name == amount.name {

@@ -41,10 +41,10 @@ test "a split in which nothing passes is no failure" {
 }
 
 test "a transfer that's cut off and starts again passes each batch once" {
-  parts = split(restarted)
-  expect out(parts) == "F,7 H,1 D,5.00 T,1,5.00 E,7,1,5.00 F,7 H,2 D,6.00 T,2,6.00 E,7,1,6.00"
-  expect passed(parts) == "2-4 7/1, 11-13 7/2"
-  expect held(parts) == "5-6 rejected, 8-10 repeat of 7/1"
+  parts = split(restarted, Format { files: each(:unchecked, :unique) })
+  expect out(parts) == "F,7 H,1 D,5.00 T,1,5.00 H,2 D,6.00 T,2,6.00 E,7,2,11.00"
+  expect passed(parts) == "8-10 7/1, 11-13 7/2"
+  expect held(parts) == "2-4 bad envelope, 5-6 rejected"
   expect totals(parts) == "2 for 11.00, 2 for 11.00"
 }
 
@@ -80,7 +80,7 @@ test "a unit is held for the first reason that applies, and doesn't use up its k
 }
 
 test "keys match exactly, and come from the headers as they were received" {
-  parts = split("F,7 H,1 T,1,0 H,01 T,1,0", keys: "7 7/ 7/10 07/1")
+  parts = split("F,7 H,1 T,1,0 H,01 T,1,0 E,7,2,0", keys: "7 7/ 7/10 07/1")
   expect passed(parts) == "2-3 7/1, 4-5 7/01"
 }
 
@@ -136,9 +136,10 @@ test "a first batch takes its level's required first number, and keeps its key" 
 }
 
 test "an envelope is renumbered too, and its units keep their keys" {
-  parts = split(restarted, Format { files: :unique })
+  records = restarted.replace("D,6.00 F,7", "D,6.00 E,7,2,11.00 F,7")
+  parts = split(records, Format { files: :unique })
   expect out(parts) == "F,7 H,1 D,5.00 T,1,5.00 E,7,1,5.00 F,8 H,2 D,6.00 T,2,6.00 E,8,1,6.00"
-  expect passed(parts) == "2-4 7/1, 11-13 7/2"
+  expect passed(parts) == "2-4 7/1, 12-14 7/2"
 }
 
 const shuffled = "F,7 H,4 T,4,0 H,9 T,9,0 H,6 T,6,0 H,10 T,10,0 H,15 T,15,0 E,7,5,0"
@@ -160,7 +161,8 @@ test "unique batches keep their numbers, so nothing asks for a new one" {
 }
 
 test "a repeated unique number becomes one more than the greatest, and not the last" {
-  parts = split("F,7 H,9 T,9,0 H,4 T,4,0 H,04 T,4,0 H,10 T,10,0", Format { batches: :unique })
+  parts =
+    split("F,7 H,9 T,9,0 H,4 T,4,0 H,04 T,4,0 H,10 T,10,0 E,7,4,0", Format { batches: :unique })
   expect numbers(parts) == [(9, 9), (4, 4), (4, 10), (10, 11)]
 }
 
@@ -216,7 +218,7 @@ test "a failure to renumber names the group, counting records from 1" {
 test "when a file's trailer and the next one's header are lost, only a number can show it" {
   merged = "F,7 H,1 D,1 T,1,1 H,2 D,2 T,2,2 "
   expect held(split(merged + "E,8,1,2")) == "2-4 bad envelope, 5-7 bad envelope"
-  expect out(split(merged)) == merged + "E,7,2,3.00"
+  expect out(split(merged + "E,7,1,2")) == merged + "E,7,2,3.00"
 }
 
 test "a file header's amount goes out again with a corrected batch" {
