@@ -13,6 +13,21 @@ stet add "$package" acme/envelopes
 sed -n '/^```stet$/,/^```$/p' "$package/README.md" | sed '1d;$d' > src/main.stet
 
 cat > src/main.tests <<'END'
+import system { FakeStdout }
+
+with Console = FakeStdout.new()
+
+fn layout_with(numbering: envelopes.Numbering) -> Layout {
+  Layout([Level { name: "batch", controls: [Control("total", :sum("amount"))], numbering }])
+}
+
+test "a batch that's lost whole holds nothing, so the helper says that there's a gap" {
+  lines: List<Text> = ["H,1", "D,1.00", "T,1,1.00", "H,3", "D,4.00", "T,3,4.00"]
+  var paid = Set<Text>()
+  expect pass_on(layout_with(:consecutive), lines, edit paid).held.is_empty()
+  expect Console.out.utf8_lossy() == "record 4: the batch numbered 3 is out of sequence after 1\n"
+}
+
 type Number = Int where 1 <= it <= 6
 type Arrival { number: Number, is_whole: Bool }
 
@@ -20,7 +35,7 @@ test "each batch that arrives whole is paid once, however it's resent" (
   numbering: envelopes.Numbering,
   files: List<List<Arrival>>,
 ) {
-  layout = Layout([Level { name: "batch", controls: [Control("total", :sum("amount"))], numbering }])
+  layout = layout_with(numbering)
   var paid = Set<Text>(), sent = List<Text>()
   for arrivals in files {
     // Each batch's amount is its own number, which tells it apart once it has been renumbered.
