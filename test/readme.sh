@@ -31,6 +31,30 @@ test "a batch that's lost whole holds nothing, so the helper says that there's a
 type Number = Int where 1 <= it <= 6
 type Arrival { number: Number, is_whole: Bool }
 
+// Each batch's amount is its own number, which tells it apart once it has been renumbered.
+fn lines_of(arrivals: [Arrival]) -> List<Text> {
+  var lines = List<Text>()
+  for arrival in arrivals {
+    lines.extend(["H,{arrival.number}", "D,{arrival.number}"])
+    if arrival.is_whole { lines.push("T,{arrival.number},{arrival.number}") }
+  }
+
+  lines
+}
+
+test "the helper prints all that a check finds, whatever passes or is held" (
+  first: Number,
+  arrivals: List<Arrival>,
+  already_paid: List<Number>,
+) {
+  layout = layout_with(each(:unchecked, :unique, :ascending, :consecutive, :consecutive_from(first)))
+  lines = lines_of(arrivals)
+  var paid = Set.of(already_paid.map(number => "{number}"))
+  _ = pass_on(layout, lines, edit paid)
+  found = envelopes.check(layout, lines, classify).discrepancies
+  expect Console.out.utf8_lossy() == found.map(discrepancy => "{discrepancy}\n").join("")
+}
+
 test "each batch that arrives whole is paid once, however it's resent" (
   numbering: envelopes.Numbering,
   files: List<List<Arrival>>,
@@ -38,15 +62,8 @@ test "each batch that arrives whole is paid once, however it's resent" (
   layout = layout_with(numbering)
   var paid = Set<Text>(), sent = List<Text>()
   for arrivals in files {
-    // Each batch's amount is its own number, which tells it apart once it has been renumbered.
-    var lines = List<Text>()
-    for arrival in arrivals {
-      lines.extend(["H,{arrival.number}", "D,{arrival.number}"])
-      if arrival.is_whole { lines.push("T,{arrival.number},{arrival.number}") }
-    }
-
     // No number follows the largest Int, so such a call passes nothing.
-    parts = pass_on(layout, lines, edit paid) catch :overflow(_) {
+    parts = pass_on(layout, lines_of(arrivals), edit paid) catch :overflow(_) {
       expect numbering is :consecutive_from(first) and first > Int.max_value() - 5
       return
     }
