@@ -39,9 +39,11 @@ fn key_of(headers: [Text]) -> Text {
 fn renumber(_header: Text, number: Int) -> Text? { "H,{number}" }
 
 // Keep `paid` between runs, so that no batch is paid twice when a file is resent.
+// A batch that's lost whole or added holds nothing, so always show the report's discrepancies.
 fn pass_on(layout: Layout, lines: [Text], edit paid: Set<Text>) -> Split<Text> {
   parts = envelopes.split(layout, lines, classify, make_trailer, "batch", key_of, paid, renumber)
   for batch in parts.passed { paid.add(batch.key) }
+  for discrepancy in parts.report.discrepancies { Console.print("{discrepancy}") }
   parts
 }
 
@@ -59,6 +61,7 @@ fn main() {
   // the layout has no level named bacth
   _ = report.rejected("bacth") catch error { Console.print("{error}") }
 
+  // record 6, in the batch from record 4: the trailer is missing
   // H,1 D,5 T,1,5 H,2 D,7 T,2,7.00
   var paid = Set<Text>()
   Console.print(pass_on(layout, damaged, edit paid).records.join(" "))
@@ -148,6 +151,7 @@ A unit's or envelope's header keeps its number if that fits its level's rule aft
 A call that fails passes nothing. It fails with `UnknownLevel` for a level that the layout lacks, and with a `WriteError` if a trailer can't be written. It fails with a `RenumberError` if a new number is refused or would overflow, or if a renumbered header reads back as anything but the old one with that number. With a limit, it can also fail with a `LimitError`, as described below.
 
 A split has these limits:
+- **An empty `held` doesn't mean that all was well.** A unit that's lost whole leaves nothing to hold, and the input can't say which unit was added. So the units go out under a new trailer that agrees with them, for less or more than the sender stated. Only `report` can show it, so read its discrepancies after every split, as `pass_on` does.
 - **Any other number that no trailer repeats, even an envelope's, is taken on trust.** If it's garbled, so are the keys made from it. Those units can then pass again when the file is resent, and others can be held as their repeats.
 - **If one envelope's trailer and the next one's header are both lost, and no number in the remaining trailer shows it, all their units go under the first header.** Their keys are made from that header too, so a whole copy of the second envelope can pass its units again.
 - **An amount in a unit is only confirmed by the unit's own totals.** If only an envelope adds it up, a change to it shows in the report, but the unit passes, under a new trailer that agrees with it.
@@ -241,6 +245,6 @@ Some indexes and counts in the package's own state are also checked as they run.
 - That `Layout` accepts the levels that make sense, and refuses the rest.
 - Reading, converting and printing amounts, finding a figure by its name, and the wording of messages.
 - That a million records go through, that 200,000 batches are split against a million keys or into as many parts in seconds, and that nothing panics.
-- That the example above pays each batch once (test/readme.sh).
+- That the example above pays each batch once, and prints every discrepancy (test/readme.sh).
 
 The first four are tested on generated layouts, which have every measure and option, with sound and damaged streams. Each whole report is compared with that of a slow, plain reader (tests/reference.tests), and each whole split with that of a slow, plain version (tests/split_reference.tests).

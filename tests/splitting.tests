@@ -1,5 +1,5 @@
 import envelopes { Owner, RenumberError, Trailer, UnknownLevel, WriteError }
-import ./payments { Format, held, numbers, out, passed, split, totals }
+import ./payments { Format, expand, held, numbers, out, passed, split, totals }
 import ./sample { messages }
 
 const damaged = "F,7 H,1 D,5.00 T,1,5.00 H,2 D,9.00 T,2,6.00 H,3 D,7.00 T,3,7.00 E,7,3,18.00"
@@ -225,4 +225,10 @@ test "a file header's amount goes out again with a corrected batch" {
   parts = split("F,7,100 H,1 D,1 T,1,1 H,2 D,2 T,2,2 E,7,2,103", keys: "7/1")
   expect out(parts) == "F,7,100 H,2 D,2 T,2,2 E,7,1,102.00"
   expect totals(parts) == "1 for 102.00, 1 for 1.00"
+}
+
+test "an added batch passes, and only the report shows it" {
+  parts = split(expand("F,7 B,1,1.00 B,2,2.00 B,9,4.00 E,7,2,3.00"))
+  expect out(parts) == expand("F,7 B,1,1.00 B,2,2.00 B,3,4.00 E,7,3,7.00")
+  expect held(parts) == "" and parts.report.discrepancies.size == 3
 }
