@@ -1,14 +1,15 @@
 // Splits a file of 200,000 batches against a million earlier keys, which hold every other batch.
-// Then it cuts the whole file into parts of 1,000 batches, and of one.
+// Then it cuts the whole file into parts of 1,000 batches, and of one. Last, it checks and splits
+// a file in which as many unique batches all come twice.
 
 import envelopes {
-  Amount, Control, Figure, Header, Held, Kind, Layout, Level, Passed, Split, Trailer,
+  Amount, Control, Figure, Header, Held, Kind, Layout, Level, Numbering, Passed, Split, Trailer,
 }
 
 const batches = 200_000
 const other_keys = 900_000
 
-// Each split has to take a few seconds at most. This leaves room for a slow, busy machine.
+// Each call has to take a few seconds at most. This leaves room for a slow, busy machine.
 const time_limit = 15s
 
 fn classify(line: Text) -> Kind { parse(line) else :unreadable(line) }
@@ -20,7 +21,7 @@ fn parse(line: Str) -> Kind? {
     ["D", amount] => :detail([try figure("amount", amount)])
     ["T", number, total] => :trailer(Trailer {
       level: "batch",
-      sequence: try number.to_int(),
+      sequence: number.to_int(),
       figures: [try figure("total", total)],
     })
     ["E", number, count, total] => :trailer(Trailer {
@@ -51,27 +52,61 @@ fn file_of(first: Int, last: Int, trailer: Str) -> List<Text> {
   lines
 }
 
-fn timed_split(lines: [Text], keys: Set<Text>, limit: Int?) -> Split<Text> {
+fn layout_of(numbering: Numbering, repeats_sequence: Bool = true) -> Layout {
   total = Control("total", :sum("amount"))
-  layout = Layout([
+  Layout([
     Level { name: "file", controls: [Control("batches", :groups("batch")), total] },
-    Level { name: "batch", controls: [total], numbering: :consecutive },
+    Level { name: "batch", controls: [total], numbering, repeats_sequence },
   ])
+}
 
+fn check_time(call: Str, began: MonotonicTime) {
+  elapsed = Clock.monotonic() - began
+  Console.print("The {call} took {elapsed}.")
+  if elapsed > time_limit { panic("the call is too slow") }
+}
+
+fn timed_split(layout: Layout, lines: [Text], keys: Set<Text>, limit: Int?) -> Split<Text> {
   began = Clock.monotonic()
   parts =
     envelopes.split(layout, lines, classify, make_trailer, "batch", key_of, keys, renumber, limit)
-  elapsed = Clock.monotonic() - began
-  Console.print("The split took {elapsed}.")
-  if elapsed > time_limit { panic("the split is too slow") }
+  check_time("split", began)
   parts
 }
 
 fn main() {
   lines = file_of(1, batches, "E,7,200000,2000.00")
+  twice = lines[..lines.size - 1] + file_of(1, batches, "E,7,400000,4000.00")[1..]
+  check_repeats(twice)
+
+  // A development build only has to be quick at checking.
+  if Env.args() is [option] and option == "--check-only" { return }
+
   against_keys(lines)
   in_parts(lines, 1000, "E,7,1000,10.00")
   in_parts(lines, 1, "E,7,1,0.01")
+  split_repeats(lines, twice)
+}
+
+fn check_repeats(twice: [Text]) {
+  began = Clock.monotonic()
+  report = envelopes.check(layout_of(:unique), twice, classify)
+  check_time("check", began)
+  if report.discrepancies.size != batches { panic("the wrong discrepancies are found") }
+}
+
+fn split_repeats(once: [Text], twice: [Text]) {
+  parts = timed_split(layout_of(:unique), twice, Set(), none)
+  if parts.records != once or parts.passed.size != batches { panic("the wrong batches pass") }
+  if parts.held.size != batches or not parts.held.all(it => it.reason is :repeat(_)) {
+    panic("the repeats aren't held")
+  }
+
+  unconfirmed: List<Text> = twice.map(line => if line.starts_with("T") { "T,,0.01" } else { line })
+  held = timed_split(layout_of(:unique, repeats_sequence: false), unconfirmed, Set(), none).held
+  if held.size != 2 * batches or not held.all(it => it.reason is :doubtful_number) {
+    panic("the doubtful numbers aren't held")
+  }
 }
 
 fn in_parts(lines: [Text], limit: Int, trailer: Str) {
@@ -80,7 +115,9 @@ fn in_parts(lines: [Text], limit: Int, trailer: Str) {
     expected.append(file_of(part * limit + 1, (part + 1) * limit, trailer))
   }
 
-  if timed_split(lines, Set(), limit).records != expected { panic("the parts are wrong") }
+  if timed_split(layout_of(:consecutive), lines, Set(), limit).records != expected {
+    panic("the parts are wrong")
+  }
 }
 
 fn against_keys(lines: [Text]) {
@@ -88,7 +125,7 @@ fn against_keys(lines: [Text]) {
   for number in 1..=batches by 2 { keys.add("7/{number}") }
   for number in 1..=other_keys { keys.add("6/{number}") }
 
-  parts = timed_split(lines, keys, none)
+  parts = timed_split(layout_of(:consecutive), lines, keys, none)
   if parts.records != file_of(2, 100_001, "E,7,100000,1000.00") { panic("the output is wrong") }
 
   held = List.filled_by(batches / 2, pair => {
