@@ -245,6 +245,7 @@ Some indexes and counts in the package's own state are also checked as they run.
 - That `Layout` accepts the levels that make sense, and refuses the rest.
 - Reading, converting and printing amounts, finding a figure by its name, and the wording of messages.
 - That a million records go through, that 200,000 batches are split against a million keys or into as many parts in seconds, and that nothing panics.
+- That a check's time grows in step with the records, in a development build too, even with repeats and strays around a `:unique` level.
 - That the example above pays each batch once, and prints every discrepancy (test/readme.sh).
 
 The first four are tested on generated layouts, which have every measure and option, with sound and damaged streams. Each whole report is compared with that of a slow, plain reader (tests/reference.tests), and each whole split with that of a slow, plain version (tests/split_reference.tests).

@@ -522,9 +522,12 @@ fn Tracker.totals(self) -> List<Figure> {
 
 // Charges a problem to the innermost open group.
 fn Tracker.report(edit self, take problem: Problem) {
-  owner = @open.last().map(group => {
+  // In a development build, `last().map(…)` would copy the group, with all its children's numbers.
+  owner: Owner? = if @open.last() is some(group) {
     Owner { level: @layout.levels[@open.size - 1].name, start: group.start }
-  })
+  } else {
+    none
+  }
 
   @discrepancies.push(Discrepancy { position: @position, owner, problem })
 }

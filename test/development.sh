@@ -1,6 +1,6 @@
 #!/bin/sh
-# A development build makes copies that an optimized one leaves out, so this times checks in one.
+# A development build makes copies that an optimized one leaves out, so this times one as well.
 set -eu
 
 stet run test/growth.stet
-stet run test/large_split.stet -- --check-only
+stet run test/large_split.stet

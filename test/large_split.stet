@@ -76,15 +76,12 @@ fn timed_split(layout: Layout, lines: [Text], keys: Set<Text>, limit: Int?) -> S
 
 fn main() {
   lines = file_of(1, batches, "E,7,200000,2000.00")
-  twice = lines[..lines.size - 1] + file_of(1, batches, "E,7,400000,4000.00")[1..]
-  check_repeats(twice)
-
-  // A development build only has to be quick at checking.
-  if Env.args() is [option] and option == "--check-only" { return }
-
   against_keys(lines)
   in_parts(lines, 1000, "E,7,1000,10.00")
   in_parts(lines, 1, "E,7,1,0.01")
+
+  twice = lines[..lines.size - 1] + file_of(1, batches, "E,7,400000,4000.00")[1..]
+  check_repeats(twice)
   split_repeats(lines, twice)
 }
 
