@@ -49,7 +49,7 @@ fn time_to_push(checker: Checker, records: [Kind]) -> Duration {
   best
 }
 
-fn main() {
+pub fn compare_times() {
   records: List<Kind> = [
     header("batch", 1),
     header("batch", none),

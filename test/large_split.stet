@@ -1,10 +1,11 @@
 // Splits a file of 200,000 batches against a million earlier keys, which hold every other batch.
 // Then it cuts the whole file into parts of 1,000 batches, and of one. Last, it checks and splits
-// a file in which as many unique batches all come twice.
+// a file in which as many unique batches all come twice. It runs growth.stet's comparison too.
 
 import envelopes {
   Amount, Control, Figure, Header, Held, Kind, Layout, Level, Numbering, Passed, Split, Trailer,
 }
+import ./growth
 
 const batches = 200_000
 const other_keys = 900_000
@@ -75,6 +76,8 @@ fn timed_split(layout: Layout, lines: [Text], keys: Set<Text>, limit: Int?) -> S
 }
 
 fn main() {
+  growth.compare_times()
+
   lines = file_of(1, batches, "E,7,200000,2000.00")
   against_keys(lines)
   in_parts(lines, 1000, "E,7,1000,10.00")
