@@ -31,7 +31,7 @@ The owner has decided these:
 - An empty stream isn't clean.
 - An amount that no group around its record adds up is no discrepancy, so long as some level has a control for its name. The format states no total for it, so the sender did nothing wrong.
 - Only units have keys, so nothing recognizes a resent envelope. An amount in its header goes out again whenever a unit under that copy passes.
-- A split fails if an envelope whose header carries an amount would have to be cut, since each part would send that amount again.
+- A split fails if an envelope whose header carries an amount would have to be cut, since each part would send that amount again. Amounts that come to zero are no obstacle.
 
 The rest:
 - A header ends any open group of its own level or further in, and a trailer ends any further in. Those are rejected for their missing trailers.

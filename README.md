@@ -39,7 +39,7 @@ fn key_of(headers: [Text]) -> Text {
 fn renumber(_header: Text, number: Int) -> Text? { "H,{number}" }
 
 // Keep `paid` between runs, so that no batch is paid twice when a file is resent.
-// A batch that's lost whole or added holds nothing, so always show the report's discrepancies.
+// A batch that's lost whole or added may leave `held` empty, so always show the discrepancies.
 fn pass_on(layout: Layout, lines: [Text], edit paid: Set<Text>) -> Split<Text> {
   parts = envelopes.split(layout, lines, classify, make_trailer, "batch", key_of, paid, renumber)
   for batch in parts.passed { paid.add(batch.key) }
@@ -152,7 +152,7 @@ A call that fails passes nothing. It fails with `UnknownLevel` for a level that 
 
 A split has these limits:
 - **An empty `held` doesn't mean that all was well.** A unit that's lost whole leaves nothing to hold, and the input can't say which unit was added. So the units go out under a new trailer that agrees with them, for less or more than the sender stated. Only `report` can show it, so read its discrepancies after every split, as `pass_on` does.
-- **Any other number that no trailer repeats, even an envelope's, is taken on trust.** If it's garbled, so are the keys made from it. Those units can then pass again when the file is resent, and others can be held as their repeats.
+- **Apart from a doubtful one, any number that no trailer repeats, even an envelope's, is taken on trust.** If it's garbled, so are the keys made from it. Those units can then pass again when the file is resent, and others can be held as their repeats.
 - **If one envelope's trailer and the next one's header are both lost, and no number in the remaining trailer shows it, all their units go under the first header.** Their keys are made from that header too, so a whole copy of the second envelope can pass its units again.
 - **An amount in a unit is only confirmed by the unit's own totals.** If only an envelope adds it up, a change to it shows in the report, but the unit passes, under a new trailer that agrees with it.
 - **A new number may repeat one that an earlier call sent,** since a call only knows the earlier keys. In the example, two different batches go out as `H,2`.
@@ -248,4 +248,4 @@ Some indexes and counts in the package's own state are also checked as they run.
 - That a check's time grows in step with the records, in a development build too, even with repeats and strays around a `:unique` level.
 - That the example above pays each batch once, and prints every discrepancy (test/readme.sh).
 
-The first four are tested on generated layouts, which have every measure and option, with sound and damaged streams. Each whole report is compared with that of a slow, plain reader (tests/reference.tests), and each whole split with that of a slow, plain version (tests/split_reference.tests).
+The first four are tested on generated layouts, which have every measure and option, with sound and damaged streams. Each whole report is compared with that of a slow, plain reader (tests/reference.tests), and each whole split with that of a slow, plain version (tests/split_reference.tests). tests/harm.tests garbles a unit's number, changes a header's amount or loses records, and checks that a resend then pays each unit once, where the input shows the damage.
