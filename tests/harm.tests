@@ -3,7 +3,7 @@
 
 import envelopes { Amount, Level }
 import random { Rng }
-import ./generated { any_levels, sound_stream }
+import ./generated_layouts { any_levels, sound_stream }
 import ./sample { layout_of }
 import ./split_generated { lines_of, split }
 import ./split_reference { Line, classify }

@@ -2,7 +2,9 @@
 
 import envelopes { Checker, Group, Kind, Level, Report, UnknownLevel }
 import random
-import ./generated { any_levels, any_record, damage, level_names, sound_group, sound_stream }
+import ./generated_layouts {
+  any_levels, any_record, damage, level_names, sound_group, sound_stream,
+}
 import ./reference { Verdict, expected_report }
 import ./sample { layout_of }
 

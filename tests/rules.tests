@@ -1,10 +1,13 @@
-// Tries the rules in NOTES.md on many damaged streams.
+// Tries the rules in NOTES.md on many damaged streams of the fixed layout.
 
 import envelopes
 import random
-import ./model { Line, classify, damage, is_sound_stream, level_names, sound_end, sound_stream }
+import ./fixed_layout {
+  FixedLine, classify, damage_fixed_stream, is_sound_stream, fixed_level_names, sound_end,
+  sound_fixed_stream,
+}
 
-fn expect_rules(layout: envelopes.Layout, lines: [Line]) {
+fn expect_rules(layout: envelopes.Layout, lines: [FixedLine]) {
   report = envelopes.check(layout, lines, classify)
   expect report.is_clean() == is_sound_stream(lines)
 
@@ -12,7 +15,7 @@ fn expect_rules(layout: envelopes.Layout, lines: [Line]) {
   var sound = List<(Int, Int, Text)>()
   for start, line in lines {
     if line is :header(depth, _) and sound_end(lines, start) is some(end) {
-      sound.push((start, end, level_names[depth]))
+      sound.push((start, end, fixed_level_names[depth]))
     }
   }
 
@@ -39,25 +42,25 @@ fn expect_rules(layout: envelopes.Layout, lines: [Line]) {
 }
 
 test "the rules hold as a sound stream is damaged more and more" (seed: u64) {
-  layout = model.layout()
-  var rng = random.new(seed), lines = sound_stream(edit rng)
+  layout = fixed_layout.layout()
+  var rng = random.new(seed), lines = sound_fixed_stream(edit rng)
   expect is_sound_stream(lines)
 
   for _ in 0..6 {
     expect_rules(layout, lines)
-    damage(edit rng, edit lines)
+    damage_fixed_stream(edit rng, edit lines)
   }
 }
 
 test "a sound batch is accepted between any three records, and the rules hold" {
   set_time_limit(120s)
-  layout = model.layout()
-  var choices: List<Line> = [:pay(0), :padding, :junk]
+  layout = fixed_layout.layout()
+  var choices: List<FixedLine> = [:pay(0), :padding, :junk]
   for depth in 0..3 {
     choices.extend([:header(depth, 1), :trailer(depth, 1, [0, 2, 0, 0])])
   }
 
-  batch: List<Line> = [:header(1, 1), :pay(5), :trailer(1, 1, [1, 3, 0, 5])]
+  batch: List<FixedLine> = [:header(1, 1), :pay(5), :trailer(1, 1, [1, 3, 0, 5])]
   for first in choices {
     for second in choices {
       for last in choices {

@@ -2,7 +2,7 @@
 
 import envelopes { Amount, Figure, Kind, Level, Split, Totals }
 import random { Rng }
-import ./generated { any_levels, any_record, damage, garble_figures, sound_stream }
+import ./generated_layouts { any_levels, any_record, damage, garble_figures, sound_stream }
 import ./reference { expected_report, sum_of, summed_names }
 import ./sample { layout_of }
 import ./split_reference { Line, classify, expected_split, key_of, make_trailer, renumber }

@@ -1,7 +1,7 @@
 import envelopes { Discrepancy, Kind, Level, Trailer, WriteError, Writer }
 import random
-import ./generated
-import ./model { Line }
+import ./fixed_layout { FixedLine, damage_fixed_stream, is_sound_stream, sound_fixed_stream }
+import ./generated_layouts { any_levels, damage, sound_stream }
 import ./reference { expected_report, totals_of }
 import ./sample { classify, layout_of, levels }
 
@@ -66,7 +66,7 @@ test "a trailer that's made wrongly fails that call and all later ones" {
   expect writer.finish() fails _
 }
 
-fn make_line(header: Line, trailer: Trailer) -> Line? {
+fn make_line(header: FixedLine, trailer: Trailer) -> FixedLine? {
   :header(depth, number) = header else return none
   details = try trailer.figure("details")?.to_units(0)
   records = try trailer.figure("records")?.to_units(0)
@@ -75,9 +75,9 @@ fn make_line(header: Line, trailer: Trailer) -> Line? {
 }
 
 test "the writer puts back the trailers of any sound stream" (seed: u64) {
-  var rng = random.new(seed), output = List<Line>()
-  var writer = Writer<Line>.new(model.layout(), model.classify, make_line)
-  lines = model.sound_stream(edit rng)
+  var rng = random.new(seed), output = List<FixedLine>()
+  var writer = Writer<FixedLine>.new(fixed_layout.layout(), fixed_layout.classify, make_line)
+  lines = sound_fixed_stream(edit rng)
   for at, line in lines {
     if line is not :trailer(_, _, _) {
       output.append(writer.write(line))
@@ -91,14 +91,15 @@ test "the writer puts back the trailers of any sound stream" (seed: u64) {
 }
 
 test "whatever the writer returns for a damaged stream is sound" (seed: u64) {
-  var rng = random.new(seed), lines = model.sound_stream(edit rng)
-  model.damage(edit rng, edit lines)
-  output = envelopes.add_trailers(model.layout(), lines, model.classify, make_line) catch _ {
-    expect not model.is_sound_stream(lines)
+  var rng = random.new(seed), lines = sound_fixed_stream(edit rng)
+  damage_fixed_stream(edit rng, edit lines)
+  layout = fixed_layout.layout()
+  output = envelopes.add_trailers(layout, lines, fixed_layout.classify, make_line) catch _ {
+    expect not is_sound_stream(lines)
     return
   }
 
-  expect model.is_sound_stream(output)
+  expect is_sound_stream(output)
 }
 
 // Adds a trailer wherever a header, an outer trailer or the end would cut a group off. It doesn't
@@ -143,16 +144,16 @@ fn make_kind(header: Kind, trailer: Trailer) -> Kind? {
 
 test "for any layout, the writer adds just the trailers, or fails at the first damage" (seed: u64) {
   var rng = random.new(seed)
-  any_levels = generated.any_levels(edit rng)
-  layout = layout_of(any_levels)
-  var records = generated.sound_stream(edit rng, any_levels)
+  drawn_levels = any_levels(edit rng)
+  layout = layout_of(drawn_levels)
+  var records = sound_stream(edit rng, drawn_levels)
   expect envelopes.add_trailers(layout, records, as_is, make_kind) == records
 
   share_kept = rng.float()
   records = records.filter(record => record is not :trailer(_) or rng.chance(share_kept))
   for _ in 0..3 {
-    output = with_trailers(any_levels, records)
-    if expected_report(any_levels, output).discrepancies.first() is some(first) {
+    output = with_trailers(drawn_levels, records)
+    if expected_report(drawn_levels, output).discrepancies.first() is some(first) {
       _ = envelopes.add_trailers(layout, records, as_is, make_kind) catch error {
         expect error == :rejected(first)
         return
@@ -162,6 +163,6 @@ test "for any layout, the writer adds just the trailers, or fails at the first d
     }
 
     expect envelopes.add_trailers(layout, records, as_is, make_kind) == output
-    generated.damage(edit rng, edit records)
+    damage(edit rng, edit records)
   }
 }

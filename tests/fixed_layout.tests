@@ -1,4 +1,5 @@
-// A plain definition of a sound group, written from the spec, and a source of damaged streams.
+// One fixed layout of three levels, with sound and damaged streams for it, and a plain definition
+// of its sound groups that's written from the spec. generated_layouts.tests has the other layouts.
 //
 // The definition looks at nothing outside the group. So if the package agrees with it, no verdict
 // depends on a sibling.
@@ -10,9 +11,9 @@ import ./sample { layout_of }
 pub type Depth = Int where 0 <= it <= 2
 
 // A trailer's figures are its details, its records, its boxes and its sum.
-pub type Line = header(Depth, Int) | pay(Int) | trailer(Depth, Int, [Int; 4]) | padding | junk
+pub type FixedLine = header(Depth, Int) | pay(Int) | trailer(Depth, Int, [Int; 4]) | padding | junk
 
-pub const level_names: List<Text> = ["file", "batch", "box"]
+pub const fixed_level_names: List<Text> = ["file", "batch", "box"]
 
 // A batch may hold details beside its boxes, and a file may not.
 pub fn layout() -> Layout {
@@ -21,7 +22,7 @@ pub fn layout() -> Layout {
     if depth < 2 { controls.push(Control("boxes", :groups("box"))) }
     controls.push(Control("sum", :sum("pay")))
     Level {
-      name: level_names[depth],
+      name: fixed_level_names[depth],
       controls,
       numbering: :consecutive_from(1),
       allows_details: depth == 1,
@@ -29,9 +30,9 @@ pub fn layout() -> Layout {
   }))
 }
 
-pub fn classify(line: Line) -> Kind {
+pub fn classify(line: FixedLine) -> Kind {
   match line {
-    :header(depth, number) => :header(Header { level: level_names[depth], sequence: number })
+    :header(depth, number) => :header(Header { level: fixed_level_names[depth], sequence: number })
     :pay(cents) => :detail([Figure("pay", Amount.of_units(cents, 2))])
     :trailer(depth, number, stated) => {
       var figures = List<Figure>()
@@ -39,7 +40,7 @@ pub fn classify(line: Line) -> Kind {
       figures.push(Figure("records", Amount.of_int(stated[1])))
       if depth < 2 or stated[2] != 0 { figures.push(Figure("boxes", Amount.of_int(stated[2]))) }
       figures.push(Figure("sum", Amount.of_units(stated[3], 2)))
-      :trailer(Trailer { level: level_names[depth], sequence: number, figures })
+      :trailer(Trailer { level: fixed_level_names[depth], sequence: number, figures })
     }
     :padding => :filler
     :junk => :unreadable("junk")
@@ -47,7 +48,7 @@ pub fn classify(line: Line) -> Kind {
 }
 
 // Returns the figures of a group that has these lines between its header and its trailer.
-fn figures_of(body: [Line]) -> [Int; 4] {
+fn figures_of(body: [FixedLine]) -> [Int; 4] {
   [
     body.count(line => line is :pay(_)),
     body.count(line => line is not :padding) + 2,
@@ -57,7 +58,7 @@ fn figures_of(body: [Line]) -> [Int; 4] {
 }
 
 // If a sound group starts here, returns where it ends.
-pub fn sound_end(lines: [Line], start: Int) -> Int? {
+pub fn sound_end(lines: [FixedLine], start: Int) -> Int? {
   :header(depth, number) = lines[start] else return none
   var at = start + 1, children = 0
   loop {
@@ -75,7 +76,7 @@ pub fn sound_end(lines: [Line], start: Int) -> Int? {
   if lines[at] == :trailer(depth, number, figures_of(lines[start + 1..at])) { at + 1 } else { none }
 }
 
-pub fn is_sound_stream(lines: [Line]) -> Bool {
+pub fn is_sound_stream(lines: [FixedLine]) -> Bool {
   var at = 0, files = 0
   while at < lines.size {
     if lines[at] is :padding {
@@ -91,14 +92,14 @@ pub fn is_sound_stream(lines: [Line]) -> Bool {
   files > 0
 }
 
-pub fn sound_stream(edit rng: Rng) -> List<Line> {
-  var lines = List<Line>()
+pub fn sound_fixed_stream(edit rng: Rng) -> List<FixedLine> {
+  var lines = List<FixedLine>()
   for number in 1..=1 + rng.below(2) { lines.append(sound_group(edit rng, 0, number)) }
   lines
 }
 
-fn sound_group(edit rng: Rng, depth: Depth, number: Int) -> List<Line> {
-  var body = List<Line>(), children = 0
+fn sound_group(edit rng: Rng, depth: Depth, number: Int) -> List<FixedLine> {
+  var body = List<FixedLine>(), children = 0
   for _ in 0..rng.below(5) {
     choice = rng.below(6)
     if choice == 0 {
@@ -117,7 +118,7 @@ fn sound_group(edit rng: Rng, depth: Depth, number: Int) -> List<Line> {
   body
 }
 
-pub fn damage(edit rng: Rng, edit lines: List<Line>) {
+pub fn damage_fixed_stream(edit rng: Rng, edit lines: List<FixedLine>) {
   if lines.is_empty() { return }
   at = rng.below(lines.size)
   other = rng.below(lines.size)
@@ -132,7 +133,7 @@ pub fn damage(edit rng: Rng, edit lines: List<Line>) {
   }
 }
 
-fn off_by_one(edit rng: Rng, line: Line) -> Line {
+fn off_by_one(edit rng: Rng, line: FixedLine) -> FixedLine {
   match line {
     :header(depth, number) => :header(depth, number + 1)
     :pay(cents) => :pay(cents + 1)
