@@ -4,9 +4,8 @@
 import envelopes { Amount, Level }
 import random { Rng }
 import ./generated_layouts { any_levels, sound_stream }
+import ./noted_lines { Line, classify, lines_of, split }
 import ./sample { layout_of }
-import ./split_generated { lines_of, split }
-import ./split_reference { Line, classify }
 
 // Each level is numbered, so that no two units of a sound stream have the same key.
 fn numbered_levels(edit rng: Rng) -> List<Level> {

@@ -1,36 +1,12 @@
 // Tries `split` on generated layouts and streams, with each level as the units.
 
-import envelopes { Amount, Figure, Kind, Level, Split, Totals }
+import envelopes { Amount, Figure, Kind, Level, Totals }
 import random { Rng }
 import ./generated_layouts { any_levels, any_record, damage, garble_figures, sound_stream }
+import ./noted_lines { classify, lines_of, split }
 import ./reference { expected_report, sum_of, summed_names }
 import ./sample { layout_of }
-import ./split_reference { Line, classify, expected_split, key_of, make_trailer, renumber }
-
-pub fn lines_of(kinds: [Kind]) -> List<Line> {
-  List.filled_by(kinds.size, at => Line { kind: kinds[at], note: "{at}" })
-}
-
-pub fn split(
-  levels: List<Level>,
-  lines: [Line],
-  depth: Int,
-  keys: Set<Text>,
-  limit: Int? = none,
-) -> Split<Line> {
-  level = levels[depth].name
-  envelopes.split(
-    layout_of(levels),
-    lines,
-    classify,
-    make_trailer,
-    level,
-    key_of,
-    keys,
-    renumber,
-    limit,
-  )
-}
+import ./split_reference { expected_split }
 
 fn are_totals_of(totals: Totals, levels: [Level], kinds: [Kind]) -> Bool {
   names = Set.of(summed_names(levels))

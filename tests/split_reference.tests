@@ -1,35 +1,13 @@
-// A slow, plain version of `split`, written from the tickets' words.
+// A slow, plain version of `split`, written from README.md and NOTES.md.
 //
 // It gets its groups from the reference reader. Where the package goes by an envelope's
 // discrepancies, this looks at its records, and it builds the output by recursion, with no Writer.
 
-import envelopes { Header, Held, HoldReason, Kind, Level, Numbering, Owner, Passed, Trailer }
+import envelopes { Held, HoldReason, Kind, Level, Numbering, Owner, Passed, Trailer }
+import ./noted_lines { Line, classify, key_of, make_trailer, renumber }
 import ./reference { Verdict, expected_report, is_in_sequence, sum_of, summed_names, totals_of }
 
-// The note stands for the fields that a classifier ignores, and shows where a record came from.
-pub data Line { kind: Kind, note: Text }
-
-pub fn classify(line: Line) -> Kind { line.kind }
-
-pub fn make_trailer(header: Line, trailer: Trailer) -> Line? {
-  Line { kind: :trailer(trailer), note: "trailer for {header.note}" }
-}
-
-pub fn renumber(line: Line, number: Int) -> Line? {
-  :header(header) = line.kind else return none
-  Line { kind: :header(Header { ..header, sequence: number }), note: "{line.note} renumbered" }
-}
-
-pub fn key_of(headers: [Line]) -> Text {
-  headers
-    .map(line => {
-      :header(header) = line.kind else panic("a key is made from headers alone")
-      "{header.level} {header.sequence.map(number => "{number}") else "unnumbered"}"
-    })
-    .join("/")
-}
-
-pub data Model {
+pub data ExpectedSplit {
   levels: List<Level>,
   lines: List<Line>,
   unit_depth: Int,
@@ -51,19 +29,19 @@ pub fn expected_split(
   unit_depth: Int,
   keys: Set<Text>,
   limit: Int? = none,
-) -> Model? {
+) -> ExpectedSplit? {
   groups = expected_report(levels, lines.map(classify)).groups
-  var model = Model { levels, lines, unit_depth, limit, groups }
-  for at in 0..lines.size { model.sort(at, keys) }
-  model.records = try model.send(0, 0, lines.size)
-  model
+  var expected = ExpectedSplit { levels, lines, unit_depth, limit, groups }
+  for at in 0..lines.size { expected.sort(at, keys) }
+  expected.records = try expected.send(0, 0, lines.size)
+  expected
 }
 
-fn Model.group_at(self, depth: Int, at: Int) -> Verdict? {
+fn ExpectedSplit.group_at(self, depth: Int, at: Int) -> Verdict? {
   @groups.first_where(group => group.level == @levels[depth].name and group.start <= at < group.end)
 }
 
-fn Model.sort(edit self, at: Size, keys: Set<Text>) {
+fn ExpectedSplit.sort(edit self, at: Size, keys: Set<Text>) {
   unit = @group_at(@unit_depth, at) else {
     if @is_stray(@lines[at].kind) { @held.push(Held { start: at, end: at + 1, reason: :stray }) }
     return
@@ -84,22 +62,22 @@ fn Model.sort(edit self, at: Size, keys: Set<Text>) {
   })
 }
 
-fn Model.is_stray(self, kind: Kind) -> Bool {
+fn ExpectedSplit.is_stray(self, kind: Kind) -> Bool {
   kind is not :filler and not @levels[..@unit_depth].any(level => {
     (kind is :header(header) and header.level == level.name)
       or (kind is :trailer(trailer) and trailer.level == level.name)
   })
 }
 
-fn Model.around(self, unit: Verdict, depth: Int) -> Verdict {
+fn ExpectedSplit.around(self, unit: Verdict, depth: Int) -> Verdict {
   @group_at(depth, unit.start) else panic("a unit is in a group of each outer level")
 }
 
-fn Model.key(self, unit: Verdict) -> Text {
+fn ExpectedSplit.key(self, unit: Verdict) -> Text {
   key_of(List.filled_by(@unit_depth + 1, depth => @lines[@around(unit, depth).start]))
 }
 
-fn Model.reason_to_hold(self, unit: Verdict, keys: Set<Text>) -> HoldReason? {
+fn ExpectedSplit.reason_to_hold(self, unit: Verdict, keys: Set<Text>) -> HoldReason? {
   if not unit.discrepancies.is_empty() { return :rejected }
   for depth in 0..@unit_depth {
     if @is_bad(@levels[depth], @around(unit, depth)) or @has_misstated_amount(unit, depth) {
@@ -113,7 +91,7 @@ fn Model.reason_to_hold(self, unit: Verdict, keys: Set<Text>) -> HoldReason? {
   if keys.has(key) or @passed.any(earlier => earlier.key == key) { :repeat(key) } else { none }
 }
 
-fn Model.is_bad(self, level: Level, envelope: Verdict) -> Bool {
+fn ExpectedSplit.is_bad(self, level: Level, envelope: Verdict) -> Bool {
   :header(header) = @lines[envelope.start].kind else return true
   :trailer(trailer) = @lines[envelope.end - 1].kind else return true
   header.level != level.name
@@ -125,7 +103,7 @@ fn Model.is_bad(self, level: Level, envelope: Verdict) -> Bool {
 }
 
 // Takes the depth of one of the unit's envelopes. It and those around it have both their ends.
-fn Model.has_misstated_amount(self, unit: Verdict, depth: Int) -> Bool {
+fn ExpectedSplit.has_misstated_amount(self, unit: Verdict, depth: Int) -> Bool {
   :header(header) = @lines[@around(unit, depth).start].kind else panic("it has its header")
   header.amounts.any(amount => {
     nearest =
@@ -145,7 +123,7 @@ fn Model.has_misstated_amount(self, unit: Verdict, depth: Int) -> Bool {
   })
 }
 
-fn Model.has_doubtful_number(self, unit: Verdict) -> Bool {
+fn ExpectedSplit.has_doubtful_number(self, unit: Verdict) -> Bool {
   :trailer(trailer) = @lines[unit.end - 1].kind else panic("an accepted unit has its trailer")
   if trailer.sequence is not none or unit.sequence is none { return false }
 
@@ -168,7 +146,7 @@ fn Model.has_doubtful_number(self, unit: Verdict) -> Bool {
 }
 
 // Returns what goes out for the groups at this depth among the records start..end.
-fn Model.send(edit self, depth: Int, start: Int, end: Int) -> List<Line>? {
+fn ExpectedSplit.send(edit self, depth: Int, start: Int, end: Int) -> List<Line>? {
   level = @levels[depth]
   var output = List<Line>(), numbers = List<Int>()
   for group in @groups.filter(it => it.level == level.name and it.start < end and start < it.end) {
@@ -188,7 +166,7 @@ fn Model.send(edit self, depth: Int, start: Int, end: Int) -> List<Line>? {
 }
 
 // Returns a group with just these of its units, after siblings that went out with these numbers.
-fn Model.send_part(
+fn ExpectedSplit.send_part(
   edit self,
   depth: Int,
   group: Verdict,
@@ -223,7 +201,7 @@ fn Model.send_part(
 }
 
 // Returns the first envelope that would send an amount more than once, and that amount's name.
-pub fn Model.repeated_amount(self) -> (Owner, Text)? {
+pub fn ExpectedSplit.repeated_amount(self) -> (Owner, Text)? {
   for envelope in @cut {
     for name in summed_names(@levels) {
       if sum_of([@lines[envelope.start].kind], name) != 0 { return (envelope, name) }
