@@ -1,12 +1,29 @@
 // Tries `split` on generated layouts and streams, with each level as the units.
 
-import envelopes { Amount, Figure, Kind, Level, Totals }
+import envelopes { Amount, Figure, HoldReason, Kind, Level, Split, Totals }
 import random { Rng }
 import ./generated_layouts { any_levels, any_record, damage, garble_figures, sound_stream }
-import ./noted_lines { classify, lines_of, split }
+import ./noted_lines { Line, classify, lines_of, split }
 import ./reference { expected_report, sum_of, summed_names }
 import ./sample { layout_of }
-import ./split_reference { expected_split }
+import ./split_reference { ExpectedSplit, expected_split }
+
+// A stream to split, and the depth of its units.
+data Drawn { levels: List<Level>, kinds: List<Kind>, depth: Int, limit: Int? = none }
+
+fn Drawn.actual(self, keys: Set<Text> = Set()) -> Split<Line> {
+  split(@levels, lines_of(@kinds), @depth, keys, @limit)
+}
+
+fn Drawn.expected(self, keys: Set<Text> = Set()) -> ExpectedSplit? {
+  expected_split(@levels, lines_of(@kinds), @depth, keys, @limit)
+}
+
+fn any_sound(edit rng: Rng) -> Drawn {
+  levels = any_levels(edit rng)
+  depth = rng.below(levels.size)
+  Drawn { levels, kinds: sound_stream(edit rng, levels), depth }
+}
 
 fn are_totals_of(totals: Totals, levels: [Level], kinds: [Kind]) -> Bool {
   names = Set.of(summed_names(levels))
@@ -16,17 +33,10 @@ fn are_totals_of(totals: Totals, levels: [Level], kinds: [Kind]) -> Bool {
 }
 
 // Returns the keys that passed.
-fn expect_agreement(
-  levels: List<Level>,
-  kinds: [Kind],
-  depth: Int,
-  keys: Set<Text>,
-  limit: Int? = none,
-) -> List<Text> {
-  lines = lines_of(kinds)
-  expected = expected_split(levels, lines, depth, keys, limit) else {
+fn expect_agreement(drawn: Drawn, keys: Set<Text> = Set()) -> List<Text> {
+  expected = drawn.expected(keys) else {
     overflowed = {
-      _ = split(levels, lines, depth, keys, limit)
+      _ = drawn.actual(keys)
       false
     } catch :overflow(_) {
       true
@@ -37,15 +47,16 @@ fn expect_agreement(
   }
 
   if expected.repeated_amount() is some((envelope, name)) {
-    expect split(levels, lines, depth, keys, limit) fails :repeated_amount(envelope, name)
+    expect drawn.actual(keys) fails :repeated_amount(envelope, name)
     return []
   }
 
-  parts = split(levels, lines, depth, keys, limit)
+  (levels, kinds) = (drawn.levels, drawn.kinds)
+  parts = drawn.actual(keys)
   expect parts.passed == expected.passed
   expect parts.held == expected.held
   expect parts.records == expected.records
-  expect parts.report == envelopes.check(layout_of(levels), lines, classify)
+  expect parts.report == envelopes.check(layout_of(levels), lines_of(kinds), classify)
 
   unsent = List
     .filled_by(kinds.size, at => at)
@@ -59,14 +70,11 @@ fn expect_agreement(
 }
 
 test "a split is exactly the one that's due, as a stream is damaged more and more" (seed: u64) {
-  var rng = random.new(seed)
-  levels = any_levels(edit rng)
-  depth = rng.below(levels.size)
-  var kinds = sound_stream(edit rng, levels), keys = Set<Text>()
+  var rng = random.new(seed), drawn = any_sound(edit rng), keys = Set<Text>()
   for _ in 0..5 {
-    passed = expect_agreement(levels, kinds, depth, keys)
+    passed = expect_agreement(drawn, keys)
     keys = Set.of(passed.filter(_ => rng.chance(0.3)))
-    damage(edit rng, edit kinds)
+    damage(edit rng, edit drawn.kinds)
   }
 }
 
@@ -83,62 +91,50 @@ test "a split is exactly the one that's due for sound streams among records in n
     }
   }
 
-  _ = expect_agreement(levels, kinds, rng.below(levels.size), Set())
+  _ = expect_agreement(Drawn { levels, kinds, depth: rng.below(levels.size) })
 }
 
 // This doesn't use the reference's split.
 test "when damaged copies come before a whole one, each of its units passes exactly once" (
   seed: u64,
 ) {
-  var rng = random.new(seed)
-  levels = any_levels(edit rng)
-  depth = rng.below(levels.size)
-  whole = sound_stream(edit rng, levels)
-  var keys = Set<Text>()
+  var rng = random.new(seed), keys = Set<Text>()
+  whole = any_sound(edit rng)
   for damages in [2, 1, 0] {
-    var kinds = copy whole
-    for _ in 0..damages { damage(edit rng, edit kinds) }
+    var damaged = copy whole
+    for _ in 0..damages { damage(edit rng, edit damaged.kinds) }
 
     // A call that fails passes nothing.
-    parts = split(levels, lines_of(kinds), depth, keys) catch :overflow(_) { continue }
+    parts = damaged.actual(keys) catch :overflow(_) { continue }
     for unit in parts.passed { expect keys.add(unit.key) }
   }
 
-  for unit in split(levels, lines_of(whole), depth, Set()).passed { expect keys.has(unit.key) }
-  expect split(levels, lines_of(whole), depth, keys).records.is_empty()
+  for unit in whole.actual().passed { expect keys.has(unit.key) }
+  expect whole.actual(keys).records.is_empty()
 }
 
-// A generator that stopped reaching some outcome would leave the tests above passing.
-test "the damage causes each reason to hold, and renumbers units and envelopes" {
+// A generator that stopped reaching some outcome would leave the tests above passing. A doubtful
+// number is rare in their streams, so it has streams of its own below.
+test "the damage causes each common reason to hold, and renumbers units and envelopes" {
   set_time_limit(120s)
-  var rng = random.new(1), seen = Set<Text>()
+  var rng = random.new(1), reasons = List<HoldReason>(), renumbered = Set<Text>()
   for _ in 0..100 {
-    levels = any_levels(edit rng)
-    depth = rng.below(levels.size)
-    var kinds = sound_stream(edit rng, levels)
-    for _ in 0..3 { damage(edit rng, edit kinds) }
-    expected = expected_split(levels, lines_of(kinds), depth, Set()) else continue
-    for it in expected.held {
-      seen.add(match it.reason {
-        :rejected => "rejected"
-        :bad_envelope => "bad envelope"
-        :doubtful_number => continue  // This is rare here, and has its own streams below.
-        :repeat(_) => "repeat"
-        :stray => "stray"
-      })
-    }
-
+    var drawn = any_sound(edit rng)
+    for _ in 0..3 { damage(edit rng, edit drawn.kinds) }
+    expected = drawn.expected() else continue
+    reasons.append(expected.held.map(it => it.reason))
     for line in expected.records {
       if line.kind is :header(header) and line.note.ends_with("renumbered") {
-        seen.add(if header.level == levels[depth].name { "unit" } else { "envelope" })
+        is_unit = header.level == drawn.levels[drawn.depth].name
+        renumbered.add(if is_unit { "unit" } else { "envelope" })
       }
     }
   }
 
-  expect seen.size == 6
+  expect reasons.has(:rejected) and reasons.has(:bad_envelope) and reasons.has(:stray)
+  expect reasons.any(reason => reason is :repeat(_))
+  expect renumbered == Set.of(["unit", "envelope"])
 }
-
-data Drawn { levels: List<Level>, kinds: List<Kind>, depth: Int }
 
 fn any_misnumbered(edit rng: Rng) -> Drawn {
   var levels = any_levels(edit rng)
@@ -157,20 +153,17 @@ fn any_misnumbered(edit rng: Rng) -> Drawn {
 
 test "a split is exactly the one that's due when many units' numbers are garbled" (seed: u64) {
   var rng = random.new(seed)
-  for _ in 0..3 {
-    it = any_misnumbered(edit rng)
-    _ = expect_agreement(it.levels, it.kinds, it.depth, Set())
-  }
+  for _ in 0..3 { _ = expect_agreement(any_misnumbered(edit rng)) }
 }
 
 test "the garbled numbers put units in doubt under each rule" {
   set_time_limit(120s)
   var rng = random.new(1), seen = Set<Text>()
   for _ in 0..100 {
-    it = any_misnumbered(edit rng)
-    expected = expected_split(it.levels, lines_of(it.kinds), it.depth, Set()) else continue
+    drawn = any_misnumbered(edit rng)
+    expected = drawn.expected() else continue
     if expected.held.any(unit => unit.reason is :doubtful_number) {
-      seen.add("{it.levels[it.depth].numbering}".cut('(').0)
+      seen.add("{drawn.levels[drawn.depth].numbering}".cut('(').0)
     }
   }
 
@@ -191,13 +184,11 @@ test "a split is exactly the one that's due when many envelopes' totals are garb
       }
     }
 
-    _ = expect_agreement(levels, kinds, depth, Set())
+    _ = expect_agreement(Drawn { levels, kinds, depth })
   }
 }
 
-data Limited { levels: List<Level>, kinds: List<Kind>, depth: Int, limit: Int }
-
-fn any_limited(edit rng: Rng) -> Limited {
+fn any_limited(edit rng: Rng) -> Drawn {
   var levels = any_levels(edit rng)
   while levels.size == 1 { levels = any_levels(edit rng) }
   depth = rng.between(1, levels.size - 1)
@@ -210,25 +201,25 @@ fn any_limited(edit rng: Rng) -> Limited {
     }
   }
 
-  Limited { levels, kinds, depth, limit: rng.between(1, 2) }
+  Drawn { levels, kinds, depth, limit: rng.between(1, 2) }
 }
 
 test "a split with a limit is exactly the one that's due, as a stream is damaged" (seed: u64) {
-  var rng = random.new(seed), it = any_limited(edit rng), keys = Set<Text>()
+  var rng = random.new(seed), drawn = any_limited(edit rng), keys = Set<Text>()
   for _ in 0..3 {
-    passed = expect_agreement(it.levels, it.kinds, it.depth, keys, it.limit)
+    passed = expect_agreement(drawn, keys)
     keys = Set.of(passed.filter(_ => rng.chance(0.3)))
-    damage(edit rng, edit it.kinds)
+    damage(edit rng, edit drawn.kinds)
   }
 }
 
 // This doesn't use the reference's split.
 test "a limit overfills no envelope, and changes neither what passes nor its totals" (seed: u64) {
-  var rng = random.new(seed), it = any_limited(edit rng)
-  for _ in 0..rng.below(3) { damage(edit rng, edit it.kinds) }
-  lines = lines_of(it.kinds)
+  var rng = random.new(seed), drawn = any_limited(edit rng)
+  for _ in 0..rng.below(3) { damage(edit rng, edit drawn.kinds) }
+  limit = try drawn.limit
   (whole, limited) = {
-    (split(it.levels, lines, it.depth, Set()), split(it.levels, lines, it.depth, Set(), it.limit))
+    (Drawn { ..drawn, limit: none }.actual(), drawn.actual())
   } catch :overflow(_) | :repeated_amount(_, _) {
     return
   }
@@ -238,11 +229,11 @@ test "a limit overfills no envelope, and changes neither what passes nor its tot
   expect limited.held == whole.held and limited.report == whole.report
   expect limited.passed_totals == whole.passed_totals and limited.held_totals == whole.held_totals
 
-  report = envelopes.check(layout_of(it.levels), limited.records, classify)
-  units = report.accepted(it.levels[it.depth].name)
+  report = envelopes.check(layout_of(drawn.levels), limited.records, classify)
+  units = report.accepted(drawn.levels[drawn.depth].name)
   expect units.size == whole.passed.size
-  for envelope in report.accepted(it.levels[it.depth - 1].name) {
-    expect 1 <= units.count(unit => envelope.start < unit.start < envelope.end) <= it.limit
+  for envelope in report.accepted(drawn.levels[drawn.depth - 1].name) {
+    expect 1 <= units.count(unit => envelope.start < unit.start < envelope.end) <= limit
   }
 }
 
@@ -250,9 +241,8 @@ test "the limits cut envelopes at each depth, and some are refused for their amo
   set_time_limit(120s)
   var rng = random.new(1), seen = Set<Text>()
   for _ in 0..100 {
-    it = any_limited(edit rng)
-    expected =
-      expected_split(it.levels, lines_of(it.kinds), it.depth, Set(), it.limit) else continue
+    drawn = any_limited(edit rng)
+    expected = drawn.expected() else continue
     if expected.repeated_amount() is not none {
       seen.add("refused")
     } else {
