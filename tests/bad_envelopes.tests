@@ -1,6 +1,26 @@
-// Splits of envelopes whose headers no trailer confirms.
+// Which damage makes a bad envelope, and so holds its units, and which doesn't.
 
 import ./payments { Format, expand, held, out, passed, split, totals }
+
+test "a lost or mismatched file header holds its batches, and a wrong total doesn't" {
+  parts = split(expand("B,1,1.00 E,6,1,1.00 F,7 B,1,2.00 E,9,1,2.00 F,8 B,1,4.00 ??? E,8,1,99.00"))
+  expect out(parts) == expand("F,8 B,1,4.00 E,8,1,4.00")
+  expect passed(parts) == "11-13 8/1"
+  expect held(parts) == "1-3 bad envelope, 6-8 bad envelope, 14-14 stray"
+  expect totals(parts) == "1 for 4.00, 2 for 3.00"
+}
+
+test "a file is a bad envelope if it lacks a number, or its header has an unknown amount" {
+  records = each("F, H,1 T,1,0 E,,1,0", "F,7 H,1 T,1,0 E,,1,0", "F,7,1? H,1 T,1,0 E,7,1,0")
+  expect held(split(records, Format { files: :ascending })) == "2-3 bad envelope"
+}
+
+test "the same damage to a stray or a sibling doesn't make a bad envelope" {
+  format = Format { files_allow_details: true }
+  parts = split("F,7 D,1? H, T,,0 H,1 T,2,0 T,3,0 H,4 T,4,0 E,7,3,0", format)
+  expect passed(parts) == "8-9 7/4"
+  expect held(parts) == "2-2 stray, 3-4 rejected, 5-6 rejected, 7-7 rejected"
+}
 
 const second_file = "F,8,50.00 B,1,2.00 E,8,9,52.00"
 
@@ -69,6 +89,15 @@ test "a file that has lost its trailer passes nothing, so a resend pays each bat
   expect out(split(resent)) == resent
 }
 
+test "a transfer that's cut off and starts again passes each batch once" {
+  restarted = expand("F,7 B,1,5.00 H,2 D,6.00 F,7 B,1,5.00 B,2,6.00 E,7,2,11.00")
+  parts = split(restarted, Format { files: each(:unchecked, :unique) })
+  expect out(parts) == expand("F,7 B,1,5.00 B,2,6.00 E,7,2,11.00")
+  expect passed(parts) == "8-10 7/1, 11-13 7/2"
+  expect held(parts) == "2-4 bad envelope, 5-6 rejected"
+  expect totals(parts) == "2 for 11.00, 2 for 11.00"
+}
+
 test "a run that has lost its trailer holds the batches of its whole files" {
   (file, format) = each(
     ("F,7,100.00 B,1,1.00 E,7,1,101.00", Format { has_runs: true }),
@@ -76,4 +105,11 @@ test "a run that has lost its trailer holds the batches of its whole files" {
     ("F,7 B,1,1.00 E,7,1,1.00", Format { has_runs: true }),
   )
   expect held(split(expand("R,1 {file}"), format)) == "3-5 bad envelope"
+}
+
+// README.md gives this as a limit.
+test "when a file's trailer and the next one's header are lost, only a number can show it" {
+  merged = expand("F,7 B,1,1 B,2,2")
+  expect held(split("{merged} E,8,1,2")) == "2-4 bad envelope, 5-7 bad envelope"
+  expect out(split("{merged} E,7,1,2")) == "{merged} E,7,2,3.00"
 }

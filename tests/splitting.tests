@@ -1,19 +1,19 @@
+// Splits of files of batches. The cases of bad envelopes, doubtful numbers and limits are in
+// bad_envelopes.tests, doubtful.tests and limited.tests.
+
 import envelopes { Owner, RenumberError, Trailer, UnknownLevel, WriteError }
 import ./payments { Format, expand, held, numbers, out, passed, split, totals }
 import ./sample { messages }
 
-const damaged = "F,7 H,1 D,5.00 T,1,5.00 H,2 D,9.00 T,2,6.00 H,3 D,7.00 T,3,7.00 E,7,3,18.00"
-const corrected = "F,7 H,1 D,5.00 T,1,5.00 H,2 D,6.00 T,2,6.00 H,3 D,7.00 T,3,7.00 E,7,3,18.00"
-
-const restarted =
-  "F,7 H,1 D,5.00 T,1,5.00 H,2 D,6.00 F,7 H,1 D,5.00 T,1,5.00 H,2 D,6.00 T,2,6.00 E,7,2,11.00"
+const damaged = expand("F,7 B,1,5.00 H,2 D,9.00 T,2,6.00 B,3,7.00 E,7,3,18.00")
+const corrected = expand("F,7 B,1,5.00 B,2,6.00 B,3,7.00 E,7,3,18.00")
 
 const with_balances =
   "F,7,100.00 # D,20.00 H,1 # D,3.00 T,1,3.00 E,7,1,123.00 F,8,50.00 E,8,0,50.00 #"
 
 test "a rejected batch is held, and the others pass" {
   parts = split(damaged)
-  expect out(parts) == "F,7 H,1 D,5.00 T,1,5.00 H,2 D,7.00 T,2,7.00 E,7,2,12.00"
+  expect out(parts) == expand("F,7 B,1,5.00 B,2,7.00 E,7,2,12.00")
   expect numbers(parts) == [(1, 1), (3, 2)]
   expect passed(parts) == "2-4 7/1, 8-10 7/3"
   expect held(parts) == "5-7 rejected"
@@ -26,7 +26,7 @@ test "a rejected batch is held, and the others pass" {
 
 test "when the file is resent, only the corrected batch passes" {
   parts = split(corrected, keys: "7/1 7/3")
-  expect out(parts) == "F,7 H,2 D,6.00 T,2,6.00 E,7,1,6.00"
+  expect out(parts) == expand("F,7 B,2,6.00 E,7,1,6.00")
   expect passed(parts) == "5-7 7/2"
   expect held(parts) == "2-4 repeat of 7/1, 8-10 repeat of 7/3"
   expect totals(parts) == "1 for 6.00, 2 for 12.00"
@@ -38,38 +38,6 @@ test "a split in which nothing passes is no failure" {
   expect parts.records.is_empty() and parts.passed.is_empty()
   expect held(parts) == "2-4 repeat of 7/1, 5-7 repeat of 7/2, 8-10 repeat of 7/3"
   expect totals(parts) == "0 for 0.00, 3 for 18.00"
-}
-
-test "a transfer that's cut off and starts again passes each batch once" {
-  parts = split(restarted, Format { files: each(:unchecked, :unique) })
-  expect out(parts) == "F,7 H,1 D,5.00 T,1,5.00 H,2 D,6.00 T,2,6.00 E,7,2,11.00"
-  expect passed(parts) == "8-10 7/1, 11-13 7/2"
-  expect held(parts) == "2-4 bad envelope, 5-6 rejected"
-  expect totals(parts) == "2 for 11.00, 2 for 11.00"
-}
-
-test "a lost or mismatched file header holds its batches, and a wrong total doesn't" {
-  parts = split(
-    "H,1 D,1.00 T,1,1.00 E,6,1,1.00 F,7 H,1 D,2.00 T,1,2.00 E,9,1,2.00 "
-      + "F,8 H,1 D,4.00 T,1,4.00 ??? E,8,1,99.00"
-  )
-
-  expect out(parts) == "F,8 H,1 D,4.00 T,1,4.00 E,8,1,4.00"
-  expect passed(parts) == "11-13 8/1"
-  expect held(parts) == "1-3 bad envelope, 6-8 bad envelope, 14-14 stray"
-  expect totals(parts) == "1 for 4.00, 2 for 3.00"
-}
-
-test "a file is a bad envelope if it lacks a number, or its header has an unknown amount" {
-  records = each("F, H,1 T,1,0 E,,1,0", "F,7 H,1 T,1,0 E,,1,0", "F,7,1? H,1 T,1,0 E,7,1,0")
-  expect held(split(records, Format { files: :ascending })) == "2-3 bad envelope"
-}
-
-test "the same damage to a stray or a sibling doesn't make a bad envelope" {
-  format = Format { files_allow_details: true }
-  parts = split("F,7 D,1? H, T,,0 H,1 T,2,0 T,3,0 H,4 T,4,0 E,7,3,0", format)
-  expect passed(parts) == "8-9 7/4"
-  expect held(parts) == "2-2 stray, 3-4 rejected, 5-6 rejected, 7-7 rejected"
 }
 
 test "a unit is held for the first reason that applies, and doesn't use up its key" {
@@ -131,14 +99,14 @@ test "a split of no records succeeds, with a report that isn't clean" {
 
 test "a first batch takes its level's required first number, and keeps its key" {
   parts = split(corrected, Format { batches: :consecutive_from(1) }, keys: "7/1 7/3")
-  expect out(parts) == "F,7 H,1 D,6.00 T,1,6.00 E,7,1,6.00"
+  expect out(parts) == expand("F,7 B,1,6.00 E,7,1,6.00")
   expect passed(parts) == "5-7 7/2" and numbers(parts) == [(2, 1)]
 }
 
 test "an envelope is renumbered too, and its units keep their keys" {
-  records = restarted.replace("D,6.00 F,7", "D,6.00 E,7,2,11.00 F,7")
+  records = expand("F,7 B,1,5.00 H,2 D,6.00 E,7,2,11.00 F,7 B,1,5.00 B,2,6.00 E,7,2,11.00")
   parts = split(records, Format { files: :unique })
-  expect out(parts) == "F,7 H,1 D,5.00 T,1,5.00 E,7,1,5.00 F,8 H,2 D,6.00 T,2,6.00 E,8,1,6.00"
+  expect out(parts) == expand("F,7 B,1,5.00 E,7,1,5.00 F,8 B,2,6.00 E,8,1,6.00")
   expect passed(parts) == "2-4 7/1, 12-14 7/2"
 }
 
@@ -168,8 +136,8 @@ test "a repeated unique number becomes one more than the greatest, and not the l
 
 test "a renumbered unit keeps all that's inside it" {
   parts =
-    split("F,7,1 # H,5 D,2 T,5,2 # E,7,1,3", Format { files: :consecutive_from(1) }, level: "file")
-  expect out(parts) == "F,1,1 # H,5 D,2 T,5,2 # E,1,1,3.00"
+    split(expand("F,7,1 # B,5,2 # E,7,1,3"), Format { files: :consecutive_from(1) }, level: "file")
+  expect out(parts) == expand("F,1,1 # B,5,2 # E,1,1,3.00")
 }
 
 test "a split fails if a new number is refused" {
@@ -214,16 +182,10 @@ test "a failure to renumber names the group, counting records from 1" {
     == "the batch from record 8 doesn't read back as its old header with the number 2"
 }
 
-// README.md gives these as limits.
-test "when a file's trailer and the next one's header are lost, only a number can show it" {
-  merged = "F,7 H,1 D,1 T,1,1 H,2 D,2 T,2,2 "
-  expect held(split(merged + "E,8,1,2")) == "2-4 bad envelope, 5-7 bad envelope"
-  expect out(split(merged + "E,7,1,2")) == merged + "E,7,2,3.00"
-}
-
+// README.md gives these two as limits.
 test "a file header's amount goes out again with a corrected batch" {
-  parts = split("F,7,100 H,1 D,1 T,1,1 H,2 D,2 T,2,2 E,7,2,103", keys: "7/1")
-  expect out(parts) == "F,7,100 H,2 D,2 T,2,2 E,7,1,102.00"
+  parts = split(expand("F,7,100 B,1,1 B,2,2 E,7,2,103"), keys: "7/1")
+  expect out(parts) == expand("F,7,100 B,2,2 E,7,1,102.00")
   expect totals(parts) == "1 for 102.00, 1 for 1.00"
 }
 
