@@ -93,12 +93,13 @@ fn figure(name: Str, field: Str) -> Figure? { Figure(name, try Amount.read(field
 
 pub fn make_trailer(_header: Text, trailer: Trailer) -> Text? {
   number = trailer.sequence.map(sequence => "{sequence}") else ""
-  if trailer.figure("total") is none { return "E,{number},{try trailer.figure("batches")}" }
-
-  total = try trailer.figure("total")?.to_fixed(2)
-  if trailer.level == "batch" { return "T,{number},{total}" }
-  if trailer.level == "run" { return "Z,{number},{try trailer.figure("files")},{total}" }
-  "E,{number},{try trailer.figure("batches")},{total}"
+  total = if trailer.figure("total") is some(sum) { ",{try sum.to_fixed(2)}" } else { "" }
+  match trailer.level {
+    "batch" => "T,{number}{total}"
+    "file" => "E,{number},{try trailer.figure("batches")}{total}"
+    "run" => "Z,{number},{try trailer.figure("files")}{total}"
+    else => none
+  }
 }
 
 pub fn renumber(header: Text, number: Int) -> Text? {

@@ -37,6 +37,9 @@ fn parse(record: Str) -> Kind? {
   :header(Header { level: tag, sequence, amounts: figures })
 }
 
+// A trailer maker that returns this record, whatever is due. It suits any format of Text records.
+pub fn make_faulty(_header: Text, _trailer: Trailer, record: Text?) -> Text? { record }
+
 // Checks records that are separated by semicolons.
 pub fn check(records: Str, levels: List<Level> = levels()) -> Report {
   envelopes.check(layout_of(levels), records.split(';').list(), record => classify(record))

@@ -1,9 +1,9 @@
 // Splits of files of batches. The cases of bad envelopes, doubtful numbers and limits are in
 // bad_envelopes.tests, doubtful.tests and limited.tests.
 
-import envelopes { Owner, RenumberError, Trailer, UnknownLevel, WriteError }
+import envelopes { Owner, RenumberError, UnknownLevel, WriteError }
 import ./payments { Format, expand, held, numbers, out, passed, split, totals }
-import ./sample { messages }
+import ./sample { make_faulty, messages }
 
 const damaged = expand("F,7 B,1,5.00 H,2 D,9.00 T,2,6.00 B,3,7.00 E,7,3,18.00")
 const corrected = expand("F,7 B,1,5.00 B,2,6.00 B,3,7.00 E,7,3,18.00")
@@ -82,8 +82,6 @@ test "each stray is listed, wherever it stands" {
 test "a split fails for a level that the layout lacks" {
   expect split(each(damaged, ""), level: "bacth") fails UnknownLevel { name: "bacth" }
 }
-
-fn make_faulty(_header: Text, _trailer: Trailer, record: Text?) -> Text? { record }
 
 test "a split fails if a trailer is refused, or is made wrongly" {
   record: Text? = each(none, "T,2,99.00", "E,7,3,99.00")

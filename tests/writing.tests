@@ -3,7 +3,7 @@ import random
 import ./fixed_layout { FixedLine, damage_fixed_stream, is_sound_stream, sound_fixed_stream }
 import ./generated_layouts { any_levels, damage, sound_stream }
 import ./reference { expected_report, totals_of }
-import ./sample { classify, layout_of, levels }
+import ./sample { classify, layout_of, levels, make_faulty }
 
 fn make_trailer(_header: Text, trailer: Trailer) -> Text? {
   number = trailer.sequence.map(sequence => " {sequence}") else ""
@@ -47,8 +47,6 @@ test "a refusal says what a receiver would find, or which trailer can't be writt
   expect "{WriteError.unwritable(Trailer { level: "batch" })}"
     == "the trailer of a batch can't be written"
 }
-
-fn make_faulty(_header: Text, _trailer: Trailer, record: Text?) -> Text? { record }
 
 test "a trailer that's made wrongly fails that call and all later ones" {
   record: Text? = each(none, "#", "/file batches=1 total=100", "/batch count=1 total=00")
