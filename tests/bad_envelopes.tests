@@ -1,5 +1,7 @@
 // Which damage makes a bad envelope, and so holds its units, and which doesn't.
 
+import envelopes { Amount, Control, Figure, Header, Held, Kind, Level, Split, Trailer }
+import ./noted_lines { Line, classify, lines_of }
 import ./payments { Format, expand, held, out, passed, split, totals }
 
 test "a lost or mismatched file header holds its batches, and a wrong total doesn't" {
@@ -39,6 +41,41 @@ test "a wrong total holds nothing if the header has no amount" {
 test "a total that's left out holds a file whose header has an amount" {
   expect held(split(expand("F,7,100.00 B,1,1.00 E,7,1"))) == "2-4 bad envelope"
   expect held(split(expand("F,7 B,1,1.00 E,7,1"))) == ""
+}
+
+const three_names: List<Text> = ["debit", "credit", "fee"]
+
+fn figure(name: Str, value: Int) -> Figure { Figure(name, Amount.of_int(value)) }
+
+// A file whose header has a fee of 5, around a batch with a debit of 1 and a credit of 2.
+fn file_stating(debit: Int, credit: Int, fee: Int) -> List<Kind> {
+  figures: List<Figure> = [figure("debit", debit), figure("credit", credit), figure("fee", fee)]
+  [
+    :header(Header { level: "file", sequence: 7, amounts: [figure("fee", 5)] }),
+    :header(Header { level: "batch", sequence: 1 }),
+    :detail([figure("debit", 1), figure("credit", 2)]),
+    :trailer(Trailer { level: "batch", sequence: 1 }),
+    :trailer(Trailer { level: "file", sequence: 7, figures }),
+  ]
+}
+
+fn split_with_three_totals(kinds: [Kind]) -> Split<Line> {
+  levels: List<Level> = [
+    Level { name: "file", controls: three_names.map(name => Control(name, :sum(name))) },
+    Level { name: "batch", numbering: :consecutive },
+  ]
+
+  noted_lines.split(levels, lines_of(kinds), depth: 1, keys: Set())
+}
+
+test "a header's amount is confirmed by the totals of its own name, however many others are wrong" {
+  confirmed = split_with_three_totals(file_stating(debit: 9, credit: 9, fee: 5))
+  expect confirmed.held.is_empty()
+  expect confirmed.records.map(classify) == file_stating(debit: 1, credit: 2, fee: 5)
+
+  misstated = split_with_three_totals(file_stating(debit: 1, credit: 2, fee: 9))
+  expect misstated.held == [Held { start: 1, end: 4, reason: :bad_envelope }]
+  expect misstated.records.is_empty()
 }
 
 test "a file's own total confirms its amount, whatever the run's says" {

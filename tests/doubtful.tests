@@ -1,4 +1,4 @@
-// Splits of batches whose trailers needn't repeat their numbers.
+// Splits of units whose trailers needn't repeat their numbers.
 
 import envelopes { Numbering }
 import ./payments { Format, expand, held, out, passed, split, totals }
@@ -66,6 +66,28 @@ test "a break in one file casts no doubt on another's batches" {
 test "a bad envelope comes before a doubtful number" {
   parts = split(expand("F,7 b,1,1 b,3,1 E,8,2,2"), unconfirmed)
   expect held(parts) == "2-4 bad envelope, 5-7 bad envelope"
+}
+
+test "a file's number is only in doubt when files are the units" {
+  records = expand("F,1 B,1,1.00 E,,1,1.00 F,3 B,1,2.00 E,,1,2.00 F,4 B,1,4.00 E,,1,4.00")
+  format = Format { files: :consecutive, files_repeat_number: false }
+  files = split(records, format, level: "file")
+  expect held(files) == "1-5 doubtful number, 6-10 doubtful number"
+  expect out(files) == expand("F,4 B,1,4.00 E,,1,4.00")
+
+  batches = split(records, format)
+  expect held(batches) == ""
+  expect passed(batches) == "2-4 1/1, 7-9 3/1, 12-14 4/1"
+  expect out(batches)
+    == expand("F,1 B,1,1.00 E,,1,1.00 F,2 B,1,2.00 E,,1,2.00 F,3 B,1,4.00 E,,1,4.00")
+}
+
+test "batches in doubt take up no room under a limit" {
+  records = expand("F,7 b,1,1.00 b,9,2.00 b,3,4.00 b,4,8.00 b,5,16.00 E,7,5,31.00")
+  parts = split(records, numbered(:ascending), limit: 2)
+  expect out(parts) == expand("F,7 b,1,1.00 b,4,8.00 E,7,2,9.00 F,7 b,5,16.00 E,7,1,16.00")
+  expect held(parts) == "5-7 doubtful number, 8-10 doubtful number"
+  expect totals(parts) == "3 for 25.00, 2 for 6.00"
 }
 
 // README.md gives this as a limit.

@@ -52,3 +52,11 @@ test "a trailer that couldn't be written stops the writer, even if the total wou
   expect first is :unwritable(_)
   expect_stopped(writer, [:write("D,0.005"), :end_group, :write("H,2")], first)
 }
+
+// README.md gives this as the exception.
+test "a variable that's used after finish holds a copy from before that call" {
+  var writer = writer_after(["H,1", "D,0.001"])
+  expect writer.finish() fails :unwritable(_)
+  expect writer.write("D,0.009") == ["D,0.009"]
+  expect writer.finish() == ["T,1,0.01"]
+}

@@ -139,6 +139,31 @@ test "a header whose amount is zero goes out in each part" {
   expect totals(parts) == "2 for 3.00, 0 for 0.00"
 }
 
+test "a header's amount is no obstacle if its file passes nothing" {
+  (first, second) = (expand("F,7,100.00 B,1,1.00 B,2,2.00"), expand("F,8 B,1,4.00 B,2,5.00"))
+  parts = split("{first} E,7,2,999.00 {second} E,8,2,9.00", limit: 1)
+  expect out(parts) == expand("F,8 B,1,4.00 E,8,1,4.00 F,8 B,2,5.00 E,8,1,5.00")
+  expect held(parts) == "2-4 bad envelope, 5-7 bad envelope"
+  expect totals(parts) == "2 for 9.00, 2 for 103.00"
+
+  expect split("{first} E,7,2,103.00 {second} E,8,2,9.00", limit: 1) fails :repeated_amount(
+    Owner { level: "file", start: 0 },
+    "amount",
+  )
+}
+
+// README.md warns of this.
+test "a receiver may take the parts of one call for repeats" {
+  format = Format { batches: :consecutive_from(1) }
+  sent = out(split(expand("F,7 B,1,1.00 B,2,2.00 B,3,4.00 E,7,3,7.00"), format, limit: 2))
+  expect sent == expand("F,7 B,1,1.00 B,2,2.00 E,7,2,3.00 F,7 B,1,4.00 E,7,1,4.00")
+
+  received = split(sent, format)
+  expect out(received) == expand("F,7 B,1,1.00 B,2,2.00 E,7,2,3.00")
+  expect held(received) == "10-12 repeat of 7/1"
+  expect totals(received) == "2 for 3.00, 1 for 4.00"
+}
+
 test "a refused limit says why" {
   expect "{LimitError.below_one(0)}" == "a limit has to be at least 1, but it's 0"
   expect "{LimitError.outermost("file")}"

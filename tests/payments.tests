@@ -14,6 +14,7 @@ import ./sample { layout_of }
 pub data Format {
   files: Numbering = :unchecked,
   batches: Numbering = :consecutive,
+  files_repeat_number: Bool = true,
   batches_repeat_number: Bool = true,
   files_allow_details: Bool = false,
   files_have_totals: Bool = true,
@@ -27,6 +28,7 @@ pub fn Format.layout(self) -> Layout {
       name: "file",
       controls: [Control("batches", :groups("batch")), total],
       numbering: @files,
+      repeats_sequence: @files_repeat_number,
       allows_details: @files_allow_details,
     },
     Level {

@@ -1,3 +1,5 @@
+import envelopes
+import ./payments { Format, expand, lines }
 import ./sample { check, levels, messages, verdicts }
 
 const good_batch = "batch; pay 2; /batch count=1 total=2"
@@ -74,4 +76,15 @@ test "a level may hold details beside its groups" {
 
 test "a stream with nothing in it isn't clean" {
   expect messages(check("#; #")) == ["record 3: there are no records"]
+}
+
+// README.md warns of this.
+test "a batch that has lost its header isn't in its file's count of batches" {
+  records = lines(expand("F,7 B,1,1.00 D,2.00 T,2,2.00 E,7,2,3.00"))
+  report = envelopes.check(Format {}.layout(), records, payments.classify)
+  expect verdicts(report) == "batch 1..4, !batch 4..6, !file 0..7"
+  expect messages(report) == [
+    "record 5, in the batch from record 5: the header is missing",
+    "record 7, in the file from record 1: the trailer gives batches as 2, but it's 1",
+  ]
 }
