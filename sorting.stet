@@ -1,9 +1,9 @@
 // Decides which units of a checked stream pass, and why the others are held.
 
 import ./checker { Report }
-import ./discrepancy { Discrepancy, Owner }
+import ./discrepancy { Owner, Problem }
 import ./kind { Kind }
-import ./layout { Control, Layout, Level }
+import ./layout { Control, Layout }
 import ./sequence { Run }
 import ./tracker { Group, has_accepted }
 
@@ -34,8 +34,8 @@ pub data Sorted { passing: List<Unit>, held: List<Held> }
 type Envelope {
   span: Span,
   is_bad: Bool,
-  // The names of the amounts whose nearest total, here or further out, is misstated or omitted.
-  misstated: List<Text>,
+  // The names of the amounts for which its own trailer misstates or omits a total.
+  wrong_totals: List<Text>,
 }
 
 // Takes the report on these records, and the depth of the level whose groups are the units.
@@ -62,7 +62,13 @@ pub fn sort<Record: Owned + Copy>(
   outer_levels = layout.levels[..depth].map(level => level.name)
   var by_level = List<List<Envelope>>()
   for level in layout.levels[..depth] {
-    by_level.push(envelopes_of(records, classify, report, level, by_level.last()))
+    // Groups of one level close in the order that they open, so these are in the input's order.
+    envelopes = report.groups.filter_map(group => {
+      if group.level != level.name { return none }
+      judge_envelope(layout, records, classify, group, outer: by_level)
+    })
+
+    by_level.push(envelopes)
   }
 
   disputed = disputed_starts(layout, report, depth)
@@ -102,33 +108,51 @@ fn span_of(group: Group) -> Span {
   Span { start: group.start, end: group.end, sequence: group.sequence }
 }
 
-// Takes the envelopes of the next level out, if there is one. Groups of one level close in the
-// order that they open, so these are in the input's order.
-fn envelopes_of<Record>(
+// The rule for a bad envelope. Of an envelope's own records, only its header goes out, so it's bad
+// just if that header can't be trusted. `outer` has the envelopes of each level further out.
+fn judge_envelope<Record>(
+  layout: Layout,
   records: [Record],
   classify: fn(Record) -> Kind,
-  report: Report,
-  level: Level,
-  outer: [Envelope]?,
-) -> List<Envelope> {
-  report.groups.filter_map(group => {
-    if group.level != level.name { return none }
-    owner = Owner { level: group.level, start: group.start }
-    own = group.discrepancies.filter(found => found.owner == owner)
-
-    var misstated = List<Text>()
-    if outer is some(envelopes) { misstated = enclosing(envelopes, group.start).misstated }
-    misstated.retain(name => not level.controls.any(control => amount_name(control) == name))
-    for control in level.controls {
-      if amount_name(control) is some(name) and own.any(found => faults(found, control)) {
-        misstated.push(name)
-      }
-    }
-
-    is_bad = own.any(found => spoils_header(found, group))
-      or classify(records[group.start]).amounts().any(amount => misstated.has(amount.name))
-    Envelope { span: span_of(group), is_bad, misstated }
+  group: Group,
+  outer: [List<Envelope>],
+) -> Envelope {
+  depth = outer.size
+  owner = Owner { level: group.level, start: group.start }
+  own = group.discrepancies.filter(found => found.owner == owner)
+  wrong_totals = layout.levels[depth].controls.filter_map(control => {
+    name = try amount_name(control)
+    if own.any(found => is_wrong_total(found.problem, control)) { copy name } else { none }
   })
+
+  is_damaged = own.any(found => match found.problem {
+    // Without a trailer, nothing shows that the units came under this header, and not a lost one.
+    :missing_header | :missing_trailer => true
+    :missing_sequence | :sequence_mismatch(_) => true
+    // At any later position, the amount is a stray's.
+    :unknown_amount(_) => found.position == group.start
+    // A wrong total only matters to an amount in a header, as below.
+    :mismatch(_) | :missing_figure(_) => false
+    :unknown_figure(_) | :out_of_sequence(_) | :unknown_level(_) | :unreadable(_) | :empty => false
+  })
+
+  // Each amount in the header is judged by the nearest trailer that has to total its name, if any.
+  is_bad = is_damaged or classify(records[group.start]).amounts().any(amount => {
+    nearest = layout.levels[..=depth].find_last_where(level => {
+      level.controls.any(control => amount_name(control) == amount.name)
+    }) else return false
+
+    if nearest == depth { return wrong_totals.has(amount.name) }
+    enclosing(outer[nearest], group.start).wrong_totals.has(amount.name)
+  })
+
+  Envelope { span: span_of(group), is_bad, wrong_totals }
+}
+
+// Whether a problem is that a trailer misstates or omits this control.
+fn is_wrong_total(problem: Problem, control: Control) -> Bool {
+  (problem is :mismatch(it) and it.name == control.name)
+    or (problem is :missing_figure(name) and name == control.name)
 }
 
 // Returns the name of the amount that a control adds up.
@@ -136,28 +160,9 @@ fn amount_name(control: Control) -> Str? {
   if control.measure is :sum(name) | :hash(name, _) { name } else { none }
 }
 
-// Whether this says that a trailer misstates or omits the control.
-fn faults(found: Discrepancy, control: Control) -> Bool {
-  (found.problem is :mismatch(it) and it.name == control.name)
-    or (found.problem is :missing_figure(name) and name == control.name)
-}
-
-// A check stands in for each lost header, so a unit has an envelope at every outer level.
+// A check stands in for each lost header, so a group has an envelope at every outer level.
 fn enclosing(envelopes: [Envelope], position: Size) -> Envelope {
   envelopes[envelopes.partition_point(envelope => envelope.span.end <= position)]
-}
-
-// Whether one of an envelope's own discrepancies casts doubt on its header, whatever its amounts.
-// Without a trailer, nothing shows that the units came under this header, and not under a lost one.
-// Only the header goes out, so other damage to the envelope holds no unit.
-fn spoils_header(found: Discrepancy, envelope: Group) -> Bool {
-  match found.problem {
-    :missing_header | :missing_trailer | :missing_sequence | :sequence_mismatch(_) => true
-    // At any later position, the amount is a stray's.
-    :unknown_amount(_) => found.position == envelope.start
-    :mismatch(_) | :missing_figure(_) | :unknown_figure(_) => false
-    :out_of_sequence(_) | :unknown_level(_) | :unreadable(_) | :empty => false
-  }
 }
 
 // Returns where the groups at this depth start that are on either side of a break in their numbers.
