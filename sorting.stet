@@ -71,9 +71,9 @@ pub fn sort<Record: Owned + Copy>(
     by_level.push(envelopes)
   }
 
-  disputed = disputed_starts(layout, report, depth)
+  doubtful = doubtful_units(layout, records, classify, report, depth)
   var passing = List<Unit>(), held = List<Held>(), keys = Set<Text>(), done = 0
-  for group in report.groups {
+  for index, group in report.groups {
     invariant every unit in passing { keys.has(unit.key) }
 
     if group.level != layout.levels[depth].name { continue }
@@ -85,7 +85,7 @@ pub fn sort<Record: Owned + Copy>(
       :rejected
     } else if around.any(envelope => envelope.is_bad) {
       :bad_envelope
-    } else if disputed.has(group.start) and not confirms_number(classify(records[group.end - 1])) {
+    } else if doubtful.has(index) {
       :doubtful_number
     } else {
       key = key_of(around.map(envelope => records[envelope.span.start]) + [records[group.start]])
@@ -165,12 +165,23 @@ fn enclosing(envelopes: [Envelope], position: Size) -> Envelope {
   envelopes[envelopes.partition_point(envelope => envelope.span.end <= position)]
 }
 
-// Returns where the groups at this depth start that are on either side of a break in their numbers.
+// The rule for a doubtful number. Returns the indexes, among the report's groups, of the accepted
+// units that are on either side of a break in their numbers, and whose trailers give no number.
 // The input can't say which side is wrong, and a wrong number would make another unit's key.
-fn disputed_starts(layout: Layout, report: Report, depth: Size) -> Set<Size> {
+fn doubtful_units<Record>(
+  layout: Layout,
+  records: [Record],
+  classify: fn(Record) -> Kind,
+  report: Report,
+  depth: Size,
+) -> Set<Size> {
   level = layout.levels[depth]
-  var disputed = Set<Size>(), siblings = Run(), latest_start = Map<Int, Size>()
-  for group in report.groups {
+  var doubtful = Set<Size>(), siblings = Run()
+
+  // The latest unit with each number. It's only asked for a number that a sibling has had, and that
+  // sibling replaced any earlier envelope's entry, so it needn't be emptied along with `siblings`.
+  var latest = Map<Int, Size>()
+  for index, group in report.groups {
     // An envelope closes after its units, so those that follow aren't their siblings.
     if depth > 0 and group.level == layout.levels[depth - 1].name { siblings = Run() }
     if group.level != level.name { continue }
@@ -178,19 +189,20 @@ fn disputed_starts(layout: Layout, report: Report, depth: Size) -> Set<Size> {
     number = group.sequence else continue
     rival = if level.numbering is :unique { number } else { siblings.previous }
     if not siblings.advance(level.numbering, number) {
-      disputed.add(group.start)
-      if rival is some(other) { disputed.add(latest_start[other]) }
+      doubtful.add(index)
+      if rival is some(other) { doubtful.add(latest[other]) }
     }
 
-    latest_start[number] = group.start
+    latest[number] = index
   }
 
-  disputed
-}
+  // An accepted unit's trailer has no number but its header's, so any that it gives confirms that.
+  doubtful.retain(index => {
+    unit = report.groups[index]
+    unit.is_accepted() and classify(records[unit.end - 1]) is :trailer(it) and it.sequence is none
+  })
 
-// An accepted group's trailer has no number but its header's.
-fn confirms_number(last: Kind) -> Bool {
-  last is :trailer(trailer) and trailer.sequence is not none
+  doubtful
 }
 
 // Lists the strays among the records start..end, which are outside every unit.
