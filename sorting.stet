@@ -80,28 +80,31 @@ pub fn sort<Record: Owned + Copy>(
     held.append(strays(records, classify, outer_levels, done, group.start))
     done = group.end
 
+    // README.md's four reasons to hold a unit, in its order.
     around = by_level.map(envelopes => enclosing(envelopes, group.start))
-    reason: HoldReason = if not group.is_accepted() {
-      :rejected
+    if not group.is_accepted() {
+      held.push(held_for(group, :rejected))
     } else if around.any(envelope => envelope.is_bad) {
-      :bad_envelope
+      held.push(held_for(group, :bad_envelope))
     } else if doubtful.has(index) {
-      :doubtful_number
+      held.push(held_for(group, :doubtful_number))
     } else {
+      // Only a unit that passes uses up its key.
       key = key_of(around.map(envelope => records[envelope.span.start]) + [records[group.start]])
-      if not earlier_keys.has(key) and keys.add(key) {
+      if earlier_keys.has(key) or not keys.add(key) {
+        held.push(held_for(group, :repeat(key)))
+      } else {
         passing.push(Unit { span: span_of(group), envelopes: around.map(it => it.span), key })
-        continue
       }
-
-      :repeat(key)
     }
-
-    held.push(Held { start: group.start, end: group.end, reason })
   }
 
   held.append(strays(records, classify, outer_levels, done, records.size))
   Sorted { passing, held }
+}
+
+fn held_for(unit: Group, take reason: HoldReason) -> Held {
+  Held { start: unit.start, end: unit.end, reason }
 }
 
 fn span_of(group: Group) -> Span {
