@@ -41,12 +41,12 @@ pub RenumberError is Shown {
   }
 }
 
-// A trailer that's made anew counts as left out.
+// What becomes of a record. A trailer that's made anew counts as left out.
 pub type Fate = left_out | sent | renumbered(Int)
 
-// A part of an envelope, other than its first. `header` is where the envelope's header is in the
-// input, and `new_number` is none if this part keeps its number.
-data Part { header: Size, new_number: Int? }
+// A part of an envelope, other than its first. It begins with another copy of the envelope's
+// header, which is at this position of the input. That copy has a fate of its own.
+data Part { header: Size, fate: Fate }
 
 pub type Plan {
   // One for each record of the input.
@@ -77,7 +77,7 @@ fn Plan.send(edit self, levels: [Level], unit: Unit, limit: Int?) fails Renumber
   for depth, envelope in unit.envelopes {
     // Its header goes out with the first of its units that passes.
     if @fates[envelope.start] is :left_out {
-      _ = @send_header(levels, depth, envelope)
+      @fates[envelope.start] = @number_header(levels, depth, envelope)
       @units_in_part = 0
     }
   }
@@ -86,40 +86,39 @@ fn Plan.send(edit self, levels: [Level], unit: Unit, limit: Int?) fails Renumber
   @units_in_part += 1
 
   Span { start, end, sequence: old_sequence } = unit.span
-  new_sequence = @send_header(levels, unit.envelopes.size, unit.span)
-  keeps_trailer = new_sequence == old_sequence
-  for at in start + 1..end - Int(not keeps_trailer) { @fates[at] = :sent }
+  @fates[start] = @number_header(levels, unit.envelopes.size, unit.span)
+  for at in start + 1..end { @fates[at] = :sent }
+
+  var new_sequence = old_sequence
+  if @fates[start] is :renumbered(number) {
+    new_sequence = number
+
+    // The unit's trailer may have the old number, so it's dropped, and the writer makes another.
+    @fates[end - 1] = :left_out
+  }
+
   @passed.push(Passed { start, end, key: unit.key, old_sequence, new_sequence })
 }
 
 fn Plan.start_part(edit self, levels: [Level], first: Unit) fails RenumberError {
   envelope = first.envelopes.last() else panic("a limit is refused for the outermost level")
-  number = @add_sibling(levels, first.envelopes.size - 1, envelope)
-  new_number = if number == envelope.sequence { none } else { number }
-  @later_parts[first.span.start] = Part { header: envelope.start, new_number }
+  fate = @number_header(levels, first.envelopes.size - 1, envelope)
+  @later_parts[first.span.start] = Part { header: envelope.start, fate }
   @units_in_part = 0
 }
 
-// Returns the number that the group goes out with.
-fn Plan.send_header(edit self, levels: [Level], depth: Size, group: Span) -> Int?
-    fails RenumberError {
-  number = @add_sibling(levels, depth, group)
-  @fates[group.start] = :sent
-  if number is some(new) and number != group.sequence { @fates[group.start] = :renumbered(new) }
-  number
-}
-
-// Returns the number that the group gets, after the siblings that have gone out.
-fn Plan.add_sibling(edit self, levels: [Level], depth: Size, group: Span) -> Int?
+// Adds a group to the siblings that have gone out, and returns whether its header goes out as it
+// was received or with a new number.
+fn Plan.number_header(edit self, levels: [Level], depth: Size, group: Span) -> Fate
     fails RenumberError {
   // The groups inside this one start afresh.
   @siblings.truncate(depth + 1)
   @siblings.grow_to(depth + 1, Siblings(levels[depth].numbering))
 
-  received = try group.sequence
+  received = group.sequence else return :sent
   number = @siblings[depth].add(received)
     else fail :overflow(Owner { level: levels[depth].name, start: group.start })
-  number
+  if number == received { :sent } else { :renumbered(number) }
 }
 
 pub data Gathered<Record: Owned + Copy> {
@@ -183,7 +182,7 @@ fn header_of<Record: Owned + Copy>(
     fail LimitError.repeated_amount(Owner { level: header.level, start: part.header }, sum.name)
   }
 
-  number = part.new_number else return record
+  :renumbered(number) = part.fate else return record
   renumbered(record, part.header, number, classify, renumber)
 }
 
