@@ -201,10 +201,7 @@ pub fn split<Record: Owned + Copy>(
   }
 
   depth = layout.depth_of(level) else fail UnknownLevel { name: level }
-  if limit is some(most) {
-    if most < 1 { fail LimitError.below_one(most) }
-    if depth == 0 { fail LimitError.outermost(level) }
-  }
+  if limit is some(most) { limits.refuse_bad_limit(most, level, depth) }
 
   report = check(layout, records, classify)
   sorted = sorting.sort(layout, records, classify, report, depth, key_of, earlier_keys)

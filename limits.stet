@@ -1,8 +1,11 @@
 // A limit on the units that go out in one envelope, and why a split may refuse it.
 
+import ./amount { Amount }
 import ./discrepancy { Owner }
 import ./kind { Kind }
+import ./layout { Layout }
 import ./meaning { header_count }
+import ./tally { Tally }
 
 pub type LimitError =
   // No unit would fit.
@@ -20,6 +23,24 @@ pub LimitError is Shown {
       :repeated_amount(envelope, name) =>
         "{envelope.describe()} can't go out in parts, since each would repeat its header's {name}"
     }
+  }
+}
+
+// Takes the units' level and its depth. These two refusals don't depend on the records.
+pub fn refuse_bad_limit(limit: Int, level: Str, depth: Size) fails LimitError {
+  if limit < 1 { fail :below_one(limit) }
+  if depth == 0 { fail :outermost(level) }
+}
+
+// Takes the header of an envelope that needs another part, and its position. Each copy of a header
+// counts toward the sums. So if it has an amount, another would send out more than was received.
+pub fn refuse_repeated_amount(layout: Layout, kind: Kind, position: Size) fails LimitError {
+  :header(header) = kind else panic("a unit only passes if its envelopes have headers")
+
+  var tally = Tally(layout)
+  tally.add(layout, kind)
+  if tally.totals(layout).sums.first_where(sum => sum.value != Amount.zero()) is some(sum) {
+    fail :repeated_amount(Owner { level: header.level, start: position }, sum.name)
   }
 }
 

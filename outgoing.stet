@@ -2,7 +2,6 @@
 
 part proofs/outgoing
 
-import ./amount { Amount }
 import ./discrepancy { Owner }
 import ./kind { Header, Kind }
 import ./layout { Layout, Level }
@@ -147,7 +146,15 @@ pub fn gather<Record: Owned + Copy>(
     invariant carry_the_same(layout, passed.added + held.added, records[..at].map(classify))
 
     if plan.later_parts.get(at) is some(part) {
-      sent.push(header_of(part, layout, records, classify, renumber))
+      header = records[part.header]
+      limits.refuse_repeated_amount(layout, classify(header), part.header)
+      sent.push(
+        if part.fate is :renumbered(number) {
+          renumbered(header, part.header, number, classify, renumber)
+        } else {
+          header
+        }
+      )
     }
 
     edit tally = if plan.fates[at] is :left_out { held } else { passed }
@@ -161,29 +168,6 @@ pub fn gather<Record: Owned + Copy>(
   }
 
   Gathered { sent, passed: passed.totals(layout), held: held.totals(layout) }
-}
-
-// Each copy of a header counts toward the sums. So if it has an amount, another copy would send out
-// more than was received.
-fn header_of<Record: Owned + Copy>(
-  part: Part,
-  layout: Layout,
-  records: [Record],
-  classify: fn(Record) -> Kind,
-  renumber: pure fn(Record, Int) -> Record?,
-) -> Record fails LimitError | RenumberError {
-  record = records[part.header]
-  kind = classify(record)
-  :header(header) = kind else panic("a unit only passes if its envelopes have headers")
-
-  var tally = Tally(layout)
-  tally.add(layout, kind)
-  if tally.totals(layout).sums.first_where(sum => sum.value != Amount.zero()) is some(sum) {
-    fail LimitError.repeated_amount(Owner { level: header.level, start: part.header }, sum.name)
-  }
-
-  :renumbered(number) = part.fate else return record
-  renumbered(record, part.header, number, classify, renumber)
 }
 
 // The writer would accept a header whose amounts had changed, so this reads it back itself.
