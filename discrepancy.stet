@@ -34,7 +34,7 @@ pub type Problem =
 // Identifies a group by its level and the position of its first record.
 pub data Owner { level: Text, start: Int }
 
-// This counts records from 1, as a Discrepancy's message does.
+// Messages count records from 1, as people do.
 internal fn Owner.describe(self) -> LogLine { "the {@level} from record {i128(@start) + 1}" }
 
 pub data Discrepancy {
@@ -73,11 +73,10 @@ pub Problem is Shown {
 
 fn or_none(number: Int?) -> Text { "{number else return "none"}" }
 
-// This counts records from 1, as people do.
 pub Discrepancy is Shown {
   fn text(self) -> LogLine {
     record = i128(@position) + 1
     owner = @owner else return "record {record}: {@problem}"
-    "record {record}, in the {owner.level} from record {i128(owner.start) + 1}: {@problem}"
+    "record {record}, in {owner.describe()}: {@problem}"
   }
 }
