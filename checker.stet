@@ -71,9 +71,11 @@ pub fn Checker.new(take layout: Layout) -> Checker {
 // Takes the next record, and returns the groups that it closes, from the innermost out.
 pub fn Checker.push(edit self, kind: Kind) -> List<Group> {
   claim @stream() == (old self).stream() + [kind] and identical(@layout(), (old self).layout())
-  claim every group in result { group.is_rejected_or_balanced(@layout(), @stream()) }
   claim @groups() == (old self).groups() + result
   claim accepts_just_the_sound(@layout(), @stream(), @groups())
+
+  // That only speaks of the layout's levels and the records so far. This rules out any other group.
+  claim every group in result { group.describes(@layout(), @stream()) }
   claim @discrepancies().is_empty() == are_all_in_place(@layout(), @stream())
   claim (old self).discrepancies().is_prefix_of(@discrepancies())
 

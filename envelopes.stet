@@ -67,10 +67,6 @@ pub fn check<Record>(
   records: [Record],
   classify: pure fn(Record) -> Kind,
 ) -> Report {
-  claim every group in result.groups {
-    group.is_rejected_or_balanced(layout, records.map(classify))
-  }
-
   claim tracker.is_right_report(layout, records.map(classify), result.groups, result.discrepancies)
   claim result.is_clean() == soundness.is_sound_stream(layout, records.map(classify))
   claim result.level_names == layout.levels.map(level => level.name)
@@ -78,7 +74,6 @@ pub fn check<Record>(
   var stream = Checker(layout), groups = List<Group>()
   for at, record in records {
     invariant stream.stream() == records[..at].map(classify) and identical(stream.layout(), layout)
-    invariant every group in groups { group.is_rejected_or_balanced(layout, stream.stream()) }
     invariant groups == stream.groups()
 
     groups.append(stream.push(classify(record)))

@@ -1,4 +1,4 @@
-// What the claims mean by a correct total and a balanced group. None of this is compiled, and it
+// What the claims mean by a correct total, trailer and number. None of this is compiled, and it
 // shares no code with the package. Numbers are exact, and count the same units as `Amount.value`.
 
 import ./amount
@@ -109,15 +109,4 @@ pub spec fn is_right_trailer(level: Level, kinds: [Kind], trailer: Trailer) -> B
     and every figure in trailer.figures {
       any control in level.controls { control.name == figure.name }
     }
-}
-
-// Whether the records start..end of a stream run from a header of the level to a trailer of it, and
-// that trailer states each control correctly, and has no number but its header's.
-pub spec fn is_balanced(stream: [Kind], start: Int, end: Int, level: Level) -> Bool {
-  0 <= start < end - 1
-    and end <= stream.size
-    and is_header_of(stream[start], level.name)
-    and stream[end - 1] is :trailer(trailer)
-    and trailer.level == level.name
-    and is_right_trailer(level, stream[start..end - 1], trailer)
 }

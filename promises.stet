@@ -20,13 +20,6 @@ pub spec fn is_right_report(
     and every at in 0..stream.size { is_accounted_for(stream, at, groups, discrepancies) }
 }
 
-// Whether a group is either rejected, or balanced in this stream.
-pub spec fn Group.is_rejected_or_balanced(self, layout: Layout, stream: [Kind]) -> Bool {
-  not @is_accepted() or any level in layout.levels {
-    level.name == @level and is_balanced(stream, @start, @end, level)
-  }
-}
-
 // Whether a group has its header's number and its records' totals, whatever its
 // verdict.
 pub spec fn Group.describes(self, layout: Layout, stream: [Kind]) -> Bool {

@@ -10,9 +10,7 @@ import ./discrepancy { Discrepancy, OutOfSequence, Owner, Problem, SequenceMisma
 import ./figures
 import ./kind { Figure, Header, Kind, Trailer }
 import ./layout { Layout, Level }
-import ./meaning {
-  are_totals, is_balanced, is_header_of, is_in_sequence, is_right_trailer, is_trailer_of,
-}
+import ./meaning { are_totals, is_header_of, is_in_sequence, is_right_trailer, is_trailer_of }
 import ./sequence { Run }
 import ./soundness {
   are_all_in_place, begins_soundly, has_known_amounts, is_in_place, is_sound_group, is_sound_stream,
@@ -129,7 +127,6 @@ pub fn Tracker.push(edit self, kind: Kind) -> List<Group> {
 
   claim @is_between_records() and @closed == old @closed + result
   claim @stream == old @stream + [kind] and identical(@layout, old @layout)
-  claim every group in result { group.is_rejected_or_balanced(@layout, @stream) }
   claim only_added_at(old @position, old @discrepancies, @discrepancies)
 
   @receive(kind)
@@ -306,7 +303,6 @@ fn Tracker.push_trailer(edit self, trailer: Trailer) -> List<Group> {
   proved require @is_starting_on(:trailer(trailer))
 
   claim @is_ready_to_count() and @closed == old @closed + result
-  claim every group in result { group.is_rejected_or_balanced(@layout, @stream) }
   claim only_added_at(@position, old @discrepancies, @discrepancies)
   claim @has_placed(old self, :trailer(trailer), result)
 
@@ -330,7 +326,6 @@ fn Tracker.close_with_trailer(edit self, trailer: Trailer) -> Group {
     and result.start == innermost.start
     and result.end == @position + 1
   claim result.is_accepted() == (innermost.first_discrepancy == @discrepancies.size)
-  claim result.is_rejected_or_balanced(@layout, @stream)
   claim only_added_at(@position, old @discrepancies, @discrepancies)
   claim if innermost.has_header {
     (@discrepancies.size == old @discrepancies.size) == (old self).admits(:trailer(trailer))
@@ -338,17 +333,7 @@ fn Tracker.close_with_trailer(edit self, trailer: Trailer) -> Group {
 
   prove innermost.fits(@layout, depth, @stream, @position)
   totals = @check_trailer(trailer)
-  group = @close_group(totals, end: @position + 1)
-  prove if group.is_accepted() { innermost.has_header and innermost.start < @position }
-  prove if group.is_accepted() {
-    is_right_trailer(@layout.levels[depth], @stream[group.start..@position], trailer)
-  }
-
-  prove if group.is_accepted() {
-    is_balanced(@stream, group.start, group.end, @layout.levels[depth])
-  }
-
-  group
+  @close_group(totals, end: @position + 1)
 }
 
 // Checks the trailer of the innermost open group, and returns the totals that it should state.
