@@ -4,7 +4,7 @@ import ./amount { Amount }
 import ./discrepancy { Owner }
 import ./kind { Kind }
 import ./layout { Layout }
-import ./meaning { header_count }
+import ./meaning { carried, header_count }
 import ./tally { Tally }
 
 pub type LimitError =
@@ -35,6 +35,10 @@ pub fn refuse_bad_limit(limit: Int, level: Str, depth: Size) fails LimitError {
 // Takes the header of an envelope that needs another part, and its position. Each copy of a header
 // counts toward the sums. So if it has an amount, another would send out more than was received.
 pub fn refuse_repeated_amount(layout: Layout, kind: Kind, position: Size) fails LimitError {
+  claim if succeeds {
+    kind is :header(_) and every name in layout.amount_names { carried(kind, name) == 0 }
+  }
+
   :header(header) = kind else panic("a unit only passes if its envelopes have headers")
 
   var tally = Tally(layout)
