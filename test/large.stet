@@ -1,6 +1,8 @@
 // Writes a million records as a stream, damages every thousandth batch on the way, and checks what
-// arrives. Then it does the same to a long list, without the damage, and splits that. Work that
-// grew with the square of the records would keep this from finishing.
+// arrives. Then it writes a long list, checks it and splits it. Work that grew with the square of
+// the records would keep this from finishing.
+//
+// Like each program in this package, it has to call `split`. timings.stet says why.
 
 import envelopes { Amount, Checker, Control, Figure, Header, Kind, Layout, Level, Trailer, Writer }
 
@@ -44,20 +46,28 @@ fn main() {
   ])
 
   payment = Kind.detail([Figure("pay", Amount.of_units(Int.max_value(), 2))])
-  as_a_stream(layout, payment)
-  as_a_list(layout, payment)
+  write_and_check_stream(layout, payment)
+
+  sent = write_list(layout, payment)
+  check_list(layout, sent)
+  split_as_one_file(layout, sent)
 }
 
-fn as_a_list(layout: Layout, payment: Kind) {
+fn write_list(layout: Layout, payment: Kind) -> List<Kind> {
   var records: List<Kind> = [:header(Header { level: "file" })]
   for number in 1..=batches {
     records.extend([:header(Header { level: "batch", sequence: number }), copy payment])
   }
 
-  sent = envelopes.add_trailers(layout, records, as_is, make_trailer)
+  envelopes.add_trailers(layout, records, as_is, make_trailer)
+}
+
+fn check_list(layout: Layout, sent: [Kind]) {
   report = envelopes.check(layout, sent, as_is)
   if not report.is_clean() or report.groups.size != batches + 1 { panic("the list isn't accepted") }
+}
 
+fn split_as_one_file(layout: Layout, sent: [Kind]) {
   parts = envelopes.split(
     layout,
     sent,
@@ -71,7 +81,7 @@ fn as_a_list(layout: Layout, payment: Kind) {
   if parts.records != sent { panic("a sound file doesn't pass as it came") }
 }
 
-fn as_a_stream(layout: Layout, payment: Kind) {
+fn write_and_check_stream(layout: Layout, payment: Kind) {
   var writer = Writer<Kind>.new(layout, as_is, make_trailer)
   var receiver = Receiver { checker: Checker(layout) }
   receiver.receive(writer.write(:header(Header { level: "file" })))
