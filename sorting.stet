@@ -139,14 +139,17 @@ fn judge_envelope<Record>(
     :unknown_figure(_) | :out_of_sequence(_) | :unknown_level(_) | :unreadable(_) | :empty => false
   })
 
-  // Each amount in the header is judged by the nearest trailer that has to total its name, if any.
+  // Each amount in the header is judged by the nearest trailer that has to total its name. So an
+  // outer trailer's wrong total only counts if no nearer trailer has to total that name.
   is_bad = is_damaged or classify(records[group.start]).amounts().any(amount => {
-    nearest = layout.levels[..=depth].find_last_where(level => {
-      level.controls.any(control => amount_name(control) == amount.name)
+    if wrong_totals.has(amount.name) { return true }
+    wrong_depth = outer.find_last_where(envelopes => {
+      enclosing(envelopes, group.start).wrong_totals.has(amount.name)
     }) else return false
 
-    if nearest == depth { return wrong_totals.has(amount.name) }
-    enclosing(outer[nearest], group.start).wrong_totals.has(amount.name)
+    not layout.levels[wrong_depth + 1..=depth].any(level => {
+      level.controls.any(control => amount_name(control) == amount.name)
+    })
   })
 
   Envelope { span: span_of(group), is_bad, wrong_totals }
@@ -164,7 +167,7 @@ fn amount_name(control: Control) -> Str? {
 }
 
 // A check stands in for each lost header, so a group has an envelope at every outer level.
-fn enclosing(envelopes: [Envelope], position: Size) -> Envelope {
+fn enclosing(envelopes: [Envelope], position: Size) -> read Envelope {
   envelopes[envelopes.partition_point(envelope => envelope.span.end <= position)]
 }
 
