@@ -1,13 +1,18 @@
 # envelopes
-A Stet package for files in which a header opens each group of records, and a trailer states its counts and totals, such as NACHA payments or X12 interchanges. It recomputes the totals exactly, tells you which groups to accept and what's wrong with the rest, passes on the good ones once each, and writes correct trailers for outgoing data.
+This is a Stet package for files in which a header opens each group of records, and a trailer states its counts and totals, such as NACHA payments or X12 interchanges. Its main job is to check such a file: it recomputes the totals exactly, and tells you which groups to accept and what's wrong with the rest. It can also write correct trailers for outgoing data, and split a damaged or resent file so that each good group is passed on once.
 
 Add it to your project with `stet add DIR acme/envelopes`, where DIR is this folder, and acme is a scope of your choice.
 
 ## Checking
-Describe the levels from the outermost in, and write a function that says what each record is. Records can be of any type.
+You give `check` a *layout*, which lists the levels of groups and what their trailers have to state, and a *classifier*, which says what each record is. Records can be of any type. In this example, `H,1` opens batch 1, `D,5` is a detail with an amount of 5, and `T,1,5` ends the batch with its total.
 
 ```stet
-import acme/envelopes { Amount, Control, Figure, Header, Kind, Layout, Level, Split, Trailer }
+import acme/envelopes { Amount, Control, Figure, Header, Kind, Layout, Level, Trailer }
+
+fn batch_layout() -> Layout {
+  total = Control("total", :sum("amount"))
+  Layout([Level { name: "batch", controls: [total], numbering: :consecutive }])
+}
 
 fn classify(line: Text) -> Kind { parse(line) else :unreadable(line) }
 
@@ -24,72 +29,36 @@ fn parse(line: Str) -> Kind? {
   }
 }
 
-fn make_trailer(_header: Text, trailer: Trailer) -> Text? {
-  "T,{try trailer.sequence},{try trailer.figure("total")?.to_fixed(2)}"
-}
-
-// A batch is known by the numbers in its header and in any around it.
-fn key_of(headers: [Text]) -> Text {
-  headers.map(line => {
-    :header(header) = classify(line) else panic("split only gives it headers")
-    "{header.sequence else panic("parse gives each header a number")}"
-  }).join("/")
-}
-
-fn renumber(_header: Text, number: Int) -> Text? { "H,{number}" }
-
-// Keep `paid` between runs, so that no batch is paid twice when a file is resent.
-// A batch that's lost whole or added may leave `held` empty, so always show the discrepancies.
-fn pass_on(layout: Layout, lines: [Text], edit paid: Set<Text>) -> Split<Text> {
-  parts = envelopes.split(layout, lines, classify, make_trailer, "batch", key_of, paid, renumber)
-  for batch in parts.passed { paid.add(batch.key) }
-  for discrepancy in parts.report.discrepancies { Console.print("{discrepancy}") }
-  parts
-}
-
 fn main() {
-  layout = Layout([
-    Level { name: "batch", controls: [Control("total", :sum("amount"))], numbering: :consecutive },
-  ])
-
-  damaged: List<Text> = ["H,1", "D,5", "T,1,5", "H,2", "D,6", "H,3", "D,7", "T,3,7"]
-  report = envelopes.check(layout, damaged, classify)
-
-  // record 6, in the batch from record 4: the trailer is missing
+  lines: List<Text> = ["H,1", "D,5", "T,1,5", "H,2", "D,6", "H,3", "D,7", "T,3,7"]
+  report = envelopes.check(batch_layout(), lines, classify)
   for discrepancy in report.discrepancies { Console.print("{discrepancy}") }
-
-  // the layout has no level named bacth
-  _ = report.rejected("bacth") catch error { Console.print("{error}") }
-
-  // record 6, in the batch from record 4: the trailer is missing
-  // H,1 D,5 T,1,5 H,2 D,7 T,2,7.00
-  var paid = Set<Text>()
-  Console.print(pass_on(layout, damaged, edit paid).records.join(" "))
-
-  // H,2 D,6 T,2,6
-  // held 2 details, in 2 places
-  resent: List<Text> = ["H,1", "D,5", "T,1,5", "H,2", "D,6", "T,2,6", "H,3", "D,7", "T,3,7"]
-  parts = pass_on(layout, resent, edit paid)
-  Console.print(parts.records.join(" "))
-  Console.print("held {parts.held_totals.details} details, in {parts.held.size} places")
-
-  // H,7 D,1.25 D,2 T,7,3.25
-  outgoing: List<Text> = ["H,7", "D,1.25", "D,2"]
-  Console.print(envelopes.add_trailers(layout, outgoing, classify, make_trailer).join(" "))
+  for batch in report.accepted("batch") {
+    Console.print("accepted {lines[batch.start..batch.end].join(" ")}")
+  }
 }
 ```
 
-demo/main.stet splits batches inside a file, and tests/formats.tests describes X12 and NACHA.
+Save that as src/main.stet, and run `stet run src/main.stet`. Batch 2 has lost its trailer, so it prints this:
 
-A group is accepted if it has its header and trailer, and no discrepancy at any depth. A rejected group doesn't affect its siblings, but it rejects every group around it. `report.is_clean()` says that the whole stream has no discrepancy.
+```text
+record 6, in the batch from record 4: the trailer is missing
+accepted H,1 D,5 T,1,5
+accepted H,3 D,7 T,3,7
+```
+
+A group is accepted if it has its header and trailer, and no discrepancy at any depth. A rejected group doesn't affect its siblings, but it rejects every group around it. `report.is_clean()` says that the whole stream has no discrepancy. An empty stream isn't clean.
 
 `report.accepted(level)` and `report.rejected(level)` list a level's groups. They fail with `UnknownLevel` if the layout has no level of that name, so a misspelling can't pass for good news. Names match whole, and case matters. The layout alone decides: a level that it has, with no group of that verdict, gives an empty list.
 
-**A batch that's sent twice is accepted twice,** since a gap or a repeat in sequence numbers is charged to the enclosing group, or to the stream at the outermost level. So use `split` to choose the batches to act on, as `pass_on` does. If their numbers start again in each file, put a field of the file's header in the key too.
+**A batch that's sent twice is accepted twice,** since a gap or a repeat in sequence numbers is charged to the enclosing group, or to the stream at the outermost level. So use `split`, which is described below, to choose the batches to act on. If their numbers start again in each file, put a field of the file's header in the key too.
 
 Don't rely on `:out_of_sequence` to find the repeats. Unless the level is `:unique`, it names only the header where the order breaks, so in 2, 3, 2, 3 it misses the second 3. And it never compares the batches of two files, so it may say nothing when a transfer is cut off and starts again.
 
 **An amount that no group around its record adds up goes unchecked, even in a clean stream.** If only batches sum "amount", then one in a file's header, or in a detail that stands directly in the file, is in no total, and could be changed without a discrepancy. An amount's name is only reported if no level at all has a control for it.
+
+## Describing a format
+A layout lists its levels from the outermost in. Each level has a name, and a `Control` for each figure that its trailer has to state. demo/main.stet has batches inside a file, and tests/formats.tests describes X12 and NACHA.
 
 | A control's measure | What the trailer has to state |
 |-|-|
@@ -112,8 +81,75 @@ An `Amount` has up to 18 decimal places, never overflows and is never rounded. M
 
 Reading one has a limit of 5,000 digits by default, and returns none for more. `read` counts the digits before the point, and `read_units` counts them all, leading zeros included. To lower the limit, pass `max_digits`, as in `Amount.read(field, max_digits: 20)` or `Amount.read_units(field, 2, max_digits: 20)`, and leave room for a trailer's totals. That's worth doing for files from others, since one long amount makes the later groups cost more memory. After a single amount of 5,000 digits, checking 200,000 small batches as a list took 492 MB instead of 97 MB.
 
+## Writing trailers
+`add_trailers` returns your records with a correct trailer at the end of each group. It needs a *trailer maker*, which turns a group's totals into a record, or returns none if they don't fit the format. To try it, put this in place of the first example's `main`.
+
+```stet
+fn make_trailer(_header: Text, trailer: Trailer) -> Text? {
+  "T,{try trailer.sequence},{try trailer.figure("total")?.to_fixed(2)}"
+}
+
+fn main() {
+  lines: List<Text> = ["H,7", "D,1.25", "D,2"]
+  Console.print(envelopes.add_trailers(batch_layout(), lines, classify, make_trailer).join(" "))
+}
+```
+
+It prints this:
+
+```text
+H,7 D,1.25 D,2 T,7,3.25
+```
+
+The call fails with a `WriteError` if a trailer can't be written, or if a receiver would find a discrepancy in the output.
+
 ## Splitting
-`split` passes on the good groups of one level, once each, and accounts for the rest. That level's groups are the *units*, and the groups around them are their *envelopes*. After the layout, the records, the classifier and the trailer maker, it takes:
+`split` passes on the good groups of one level, once each, and accounts for the rest. That level's groups are the *units*, and the groups around them are their *envelopes*. Each unit has a *key*, by which a later call knows that it has already passed.
+
+This example receives the damaged file from above, and then a whole copy. To try it, keep `make_trailer`, and replace `main` again.
+
+```stet
+// A batch is known by the numbers in its header and in any around it.
+fn key_of(headers: [Text]) -> Text {
+  headers.map(line => {
+    :header(header) = classify(line) else panic("split only gives it headers")
+    "{header.sequence else panic("parse gives each header a number")}"
+  }).join("/")
+}
+
+fn renumber(_header: Text, number: Int) -> Text? { "H,{number}" }
+
+// Keep `paid` between runs, so that no batch is paid twice when a file is resent.
+// A batch that's lost whole or added may leave `held` empty, so always show the discrepancies.
+fn pass_on(layout: Layout, lines: [Text], edit paid: Set<Text>) -> envelopes.Split<Text> {
+  parts = envelopes.split(layout, lines, classify, make_trailer, "batch", key_of, paid, renumber)
+  for batch in parts.passed { paid.add(batch.key) }
+  for discrepancy in parts.report.discrepancies { Console.print("{discrepancy}") }
+  parts
+}
+
+fn main() {
+  var paid = Set<Text>()
+  damaged: List<Text> = ["H,1", "D,5", "T,1,5", "H,2", "D,6", "H,3", "D,7", "T,3,7"]
+  Console.print(pass_on(batch_layout(), damaged, edit paid).records.join(" "))
+
+  resent: List<Text> = ["H,1", "D,5", "T,1,5", "H,2", "D,6", "T,2,6", "H,3", "D,7", "T,3,7"]
+  parts = pass_on(batch_layout(), resent, edit paid)
+  Console.print(parts.records.join(" "))
+  Console.print("held {parts.held_totals.details} details, in {parts.held.size} places")
+}
+```
+
+The first call passes batches 1 and 3, and renumbers batch 3 to close the gap. The second passes only batch 2, and holds the others as repeats. So it prints this:
+
+```text
+record 6, in the batch from record 4: the trailer is missing
+H,1 D,5 T,1,5 H,2 D,7 T,2,7.00
+H,2 D,6 T,2,6
+held 2 details, in 2 places
+```
+
+After the layout, the records, the classifier and the trailer maker, `split` takes these arguments:
 
 | Argument | What it is |
 |-|-|
@@ -123,6 +159,7 @@ Reading one has a limit of 5,000 digits by default, and returns none for more. `
 | `renumber` | Returns a header with a new number and no other change, or none to refuse |
 | `limit` | Optional: the most units that may go out in one envelope of the level directly around them |
 
+### Which units are held
 A unit is held for the first of these reasons that applies, and otherwise passes.
 1. `:rejected`: the check rejects it.
 2. `:bad_envelope`: one of its envelopes is bad, in any of these ways. No other damage to an envelope holds a unit, even a wrong count or another wrong total.
@@ -138,6 +175,7 @@ A unit is held for the first of these reasons that applies, and otherwise passes
 
 A record outside every unit is held as a `:stray`, unless it's filler or an envelope level's header or trailer.
 
+### What a split returns
 | A `Split`'s field | What it holds |
 |-|-|
 | `records` | What goes out: the passed units in order, under their own envelopes' headers, with new trailers for those. An envelope with no passed unit is left out, as is filler outside units. It's empty if nothing passes |
@@ -150,7 +188,7 @@ A unit's or envelope's header keeps its number if that fits its level's rule aft
 
 A call that fails passes nothing. It fails with `UnknownLevel` for a level that the layout lacks, and with a `WriteError` if a trailer can't be written. It fails with a `RenumberError` if a new number is refused or would overflow, or if a renumbered header reads back as anything but the old one with that number. With a limit, it can also fail with a `LimitError`, as described below.
 
-A split has these limits:
+### What a split can't do
 - **An empty `held` doesn't mean that all was well.** A unit that's lost whole leaves nothing to hold, and the input can't say which unit was added. So the units go out under a new trailer that agrees with them, for less or more than the sender stated. Only `report` can show it, so read its discrepancies after every split, as `pass_on` does.
 - **Apart from a doubtful one, any number that no trailer repeats, even an envelope's, is taken on trust.** If it's garbled, so are the keys made from it. Those units can then pass again when the file is resent, and others can be held as their repeats.
 - **If one envelope's trailer and the next one's header are both lost, and no number in the remaining trailer shows it, all their units go under the first header.** Their keys are made from that header too, so a whole copy of the second envelope can pass its units again.

@@ -1,6 +1,6 @@
 #!/bin/sh
-# Callers copy the README's example, so this tries it as they would, in a project of its own. Such a
-# project proves some of the package's claims again, and a proof can pass here and fail there.
+# Callers copy the README's examples, so this tries them as they would, in a project of their own.
+# That proves some of the package's claims again, and a proof can pass here and fail there.
 set -eu
 
 package=$PWD
@@ -10,8 +10,30 @@ trap 'rm -rf "$scratch"' EXIT
 stet new "$scratch/user" tool empty
 cd "$scratch/user"
 stet add "$package" acme/envelopes
-sed -n '/^```stet$/,/^```$/p' "$package/README.md" | sed '1d;$d' > src/main.stet
 
+# Takes a language and a number, and prints that one of the README's blocks in the language.
+block() {
+  awk -v fence='```'"$1" -v wanted="$2" '
+    $0 == "```" { inside = 0 }
+    inside && seen == wanted { print }
+    $0 == fence { inside = 1; seen++ }
+  ' "$package/README.md"
+}
+
+# Each example replaces the main of the one before, and is followed by what it prints.
+examples=$(grep -c '^```stet$' "$package/README.md")
+: > "$scratch/kept"
+for number in $(seq "$examples"); do
+  block stet "$number" | cat "$scratch/kept" - > src/main.stet
+  sed '/^fn main/,$d' src/main.stet > "$scratch/kept"
+
+  block text "$number" > "$scratch/expected"
+  stet run src/main.stet > "$scratch/printed"
+  diff "$scratch/expected" "$scratch/printed"
+  stet prove
+done
+
+# These try `pass_on`, which is in the last example.
 cat > src/main.tests <<'END'
 import system { FakeStdout }
 
@@ -78,10 +100,3 @@ test "each batch that arrives whole is paid once, however it's resent" (
 }
 END
 stet test
-
-# The comments in the example's main are the lines that it prints.
-sed -n 's|^  // ||p' src/main.stet > "$scratch/expected"
-stet run src/main.stet > "$scratch/printed"
-diff "$scratch/expected" "$scratch/printed"
-
-stet prove
