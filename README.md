@@ -65,7 +65,7 @@ A layout lists its levels from the outermost in. Each level has a name, and a `C
 | `:details` | The number of detail records, at any depth |
 | `:records`, `:inner_records` | The number of records, with or without the group's own header and trailer |
 | `:blocks(10)` | The number of blocks of 10 that `:records` would fill |
-| `:groups("batch")` | The number of groups of an inner level |
+| `:groups("batch")` | The number of headers of an inner level. A group that has lost its header isn't counted |
 | `:sum("debit")` | The sum of the amounts with that name. To count some kind of record, give each an amount of 1 |
 | `:hash("account", 10)` | That sum's last 10 digits before the point |
 
@@ -101,7 +101,7 @@ It prints this:
 H,7 D,1.25 D,2 T,7,3.25
 ```
 
-The call fails with a `WriteError` if a trailer can't be written, or if a receiver would find a discrepancy in the output.
+The call fails with a `WriteError` if a trailer can't be written, or if a receiver would find a discrepancy in the output. It adds no padding.
 
 ## Splitting
 `split` passes on the good groups of one level, once each, and accounts for the rest. That level's groups are the *units*, and the groups around them are their *envelopes*. Each unit has a *key*, by which a later call knows that it has already passed.
@@ -194,6 +194,7 @@ A call that fails passes nothing. It fails with `UnknownLevel` for a level that 
 - **If one envelope's trailer and the next one's header are both lost, and no number in the remaining trailer shows it, all their units go under the first header.** Their keys are made from that header too, so a whole copy of the second envelope can pass its units again.
 - **An amount in a unit is only confirmed by the unit's own totals.** If only an envelope adds it up, a change to it shows in the report, but the unit passes, under a new trailer that agrees with it.
 - **A new number may repeat one that an earlier call sent,** since a call only knows the earlier keys. In the example, two different batches go out as `H,2`.
+- **Nothing pads what goes out.** Filler outside the units is left out, and none is added, so you have to pad each outgoing NACHA file again. If a limit cuts a file into parts, as described below, pad each one.
 - **An amount in an envelope's header goes out with every copy of that envelope in which a unit passes,** since only units have keys.
 
 ### Limiting the units in an envelope
@@ -203,6 +204,8 @@ If a receiver takes at most 500 batches in a file, add `limit: 500` to the call.
 - The parts are siblings. They stay inside any outer envelopes, whose trailers count each part as a group.
 - Numbers follow the rule above, with the same failures. So parts of file 7 are all numbered 7 if files are `:unchecked`, and 7, 8, 9 if they're `:consecutive`, after which a received file 8 becomes 10. The units in each part start afresh.
 - The same units pass as without a limit, with the same keys, and the report, the held list and the totals don't change. A unit's `new_sequence` is its number in its part.
+
+**The parts of one call can have the same file and batch numbers, so a receiver's keys may take them for repeats.** Say that files are `:unchecked` and batches are `:consecutive_from(1)`. With a limit of 2, a file 7 of three batches goes out as two files numbered 7, each with a batch 1. A receiver that knows a batch by those two numbers then holds the third batch as a repeat of the first.
 
 | A `LimitError` | When the call fails with it |
 |-|-|
