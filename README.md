@@ -232,7 +232,8 @@ Once a Writer's call has failed, every later call fails with the same error, sin
 
 Memory only grows with the discrepancies, and with the sequence numbers of a `:unique` level.
 
-## What's proved
+## What's proved, and what's only tested
+### Proved
 The proofs start from what a classifier returns, so they don't cover classifying a record, or reading an `Amount` from text. They are about calls that return, and don't rule out a panic.
 
 A `Checker` is proved for every layout and every stream. `check`, `split`, `add_trailers` and `Writer` also take your functions, such as the classifier. They are proved for every layout and stream too, but only with the functions in demo/ and test/. Yours go through the same code, with no proof of their own.
@@ -264,29 +265,29 @@ When you write:
 - No two of those are listed with the same key, and none with a key that was given. So no key passes twice across calls that are given the earlier keys.
 - The passed totals are those of the records that go out. With the held totals, they add up to exactly what was received, in details and in each sum.
 
-These rules of a split are only tested:
-- The records that go out are those of the units listed as passed, and each key is made from the right headers. Paying each batch once depends on both.
-- A unit in a bad envelope or with a doubtful number is held, and a unit with no reason to be held passes.
-- A limit doesn't change which units pass or are held, or their keys. The proof covers only part of this: cutting the chosen units into parts doesn't change which are listed, their order or their keys.
+### Checked on every call
+These rules hold because the package tests its own output as it runs, with your functions as with any others. What's proved, as above with the functions in demo/ and test/, is that nothing gets past those tests.
+- The writer reads back each record that it's about to return, including the trailers that your function makes, and fails if that finds a discrepancy. So a total that was cut to fit its field isn't sent, a `Writer` never returns a record that would get a discrepancy, and what `add_trailers` returns is a sound stream. So is what `split` sends out, if anything.
+- A split with a limit counts the units in each envelope of its output, and would panic if one had too many. So no envelope goes out with more units than the limit.
 
-## What's checked at run time
-The writer reads back each record that it's about to return, including the trailers that your function makes, and fails if that finds a discrepancy. So a total that was cut to fit its field isn't sent. It's proved that no record skips that check. So a `Writer` never returns a record that would get a discrepancy, and what `add_trailers` returns is a sound stream. So is what `split` sends out, if anything. `split` also reads back each header that it has renumbered.
+`split` also reads back each header that it has renumbered, and some indexes and counts in the package's own state are checked as they run.
 
-A split with a limit counts the units in each envelope of its output, and would panic if one had too many. It's proved that this check lets no envelope go out with more units than the limit.
-
-As above, those proofs use the functions in demo/ and test/. The checks themselves run with yours too.
-
-Some indexes and counts in the package's own state are also checked as they run.
-
-## What's only tested
+### Only tested
+These are tested on generated layouts, which have every measure and option, with sound and damaged streams:
 - Which discrepancies a damaged stream gets: their kinds, contents, owners and order, and the exact position of each.
 - Which rejected groups are listed, where each starts and ends, and the totals of one that has lost its header.
 - That the writer succeeds on sound input, keeps the trailers that it's given, and adds only the trailers that are due.
-- The rest of a split: the rules named above, what's listed as held, where each part begins, the new numbers, that the report is `check`'s, and the other ways that the call fails.
+- That the records which a split sends out are those of the units listed as passed, and that each key is made from the right headers. Paying each batch once depends on both.
+- That a unit in a bad envelope or with a doubtful number is held, and that a unit with no reason to be held passes.
+- That a limit doesn't change which units pass or are held, or their keys. A proof covers only part of this: cutting the chosen units into parts doesn't change which are listed, their order or their keys.
+- The rest of a split: what's listed as held, where each part begins, the new numbers, and that the report is `check`'s.
+
+Each whole report is compared with that of a slow, plain reader (tests/reference.tests), and each whole split with that of a slow, plain version (tests/split_reference.tests). tests/harm.tests garbles a unit's number, changes a header's amount or loses records, and checks that a resend then pays each unit once, where the input shows the damage.
+
+These have tests of their own:
+- The other ways that a split fails.
 - That `Layout` accepts the levels that make sense, and refuses the rest.
 - Reading, converting and printing amounts, finding a figure by its name, and the wording of messages.
-- That a million records go through, that 200,000 batches are split against a million keys or into as many parts in seconds, and that nothing panics.
+- That a million records go through, that 200,000 batches are split in seconds, whether against a million keys or into a part each, and that nothing panics.
 - That a check's time grows in step with the records, in a development build too, even with repeats and strays around a `:unique` level.
-- That the example above pays each batch once, and prints every discrepancy (test/readme.sh).
-
-The first four are tested on generated layouts, which have every measure and option, with sound and damaged streams. Each whole report is compared with that of a slow, plain reader (tests/reference.tests), and each whole split with that of a slow, plain version (tests/split_reference.tests). tests/harm.tests garbles a unit's number, changes a header's amount or loses records, and checks that a resend then pays each unit once, where the input shows the damage.
+- That the examples above print what's shown, and that `pass_on` pays each batch once and prints every discrepancy (test/readme.sh).
