@@ -49,7 +49,7 @@ accepted H,3 D,7 T,3,7
 
 A group is accepted if it has its header and trailer, and no discrepancy at any depth. A rejected group doesn't affect its siblings, but it rejects every group around it. `report.is_clean()` says that the whole stream has no discrepancy. An empty stream isn't clean.
 
-`report.accepted(level)` and `report.rejected(level)` list a level's groups. They fail with `UnknownLevel` if the layout has no level of that name, so a misspelling can't pass for good news. Names match whole, and case matters. The layout alone decides: a level that it has, with no group of that verdict, gives an empty list.
+`report.accepted(level)` and `report.rejected(level)` list a level's groups. If the layout has no level of that name, they fail with an `UnknownLevel` whose message gives it, so a misspelling can't pass for good news. Names match whole, and case matters. The layout alone decides: a level that it has, with no group of that verdict, gives an empty list.
 
 **A batch that's sent twice is accepted twice,** since a gap or a repeat in sequence numbers is charged to the enclosing group, or to the stream at the outermost level. So use `split`, which is described below, to choose the batches to act on. If their numbers start again in each file, put a field of the file's header in the key too.
 
