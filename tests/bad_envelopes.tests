@@ -91,6 +91,32 @@ test "if files have no totals, the run's decides" {
   expect out(split("{file} Z,1,1,901.00", totalled_by_runs)) == "{file} Z,1,1,901.00"
 }
 
+test "of two outer trailers that total a header's amount, the nearer decides" {
+  controls: List<Control> = [Control("fee", :sum("fee"))]
+  levels: List<Level> = [
+    Level { name: "day", controls },
+    Level { name: "run", controls },
+    Level { name: "file" },
+    Level { name: "batch" },
+  ]
+
+  (in_run, in_day) = (each(5, 9), each(5, 9))
+  kinds: List<Kind> = [
+    :header(Header { level: "day" }),
+    :header(Header { level: "run" }),
+    :header(Header { level: "file", amounts: [figure("fee", 5)] }),
+    :header(Header { level: "batch" }),
+    :trailer(Trailer { level: "batch" }),
+    :trailer(Trailer { level: "file" }),
+    :trailer(Trailer { level: "run", figures: [figure("fee", in_run)] }),
+    :trailer(Trailer { level: "day", figures: [figure("fee", in_day)] }),
+  ]
+
+  parts = noted_lines.split(levels, lines_of(kinds), depth: 3, keys: Set())
+  expect parts.held
+    == if in_run == 5 { [] } else { [Held { start: 3, end: 5, reason: :bad_envelope }] }
+}
+
 test "a run's wrong total holds only the files in it whose headers have amounts" {
   files = expand("F,7,9 B,1,1 E,7,1 F,8 B,1,1 E,8,1")
   parts = split("R,1 {files} Z,1,2,3 R,2 {files} Z,2,2,11", totalled_by_runs)
